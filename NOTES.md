@@ -1,0 +1,23 @@
+# Notes
+
+## Open questions
+SPEC.md is a brief, so these were decided without the owner.
+
+- **Which cells are sensitive?** The tables are taken to hold counts, and the old module flags each
+  count from 1 to 5 (`--threshold 6`). Tables of dollars would need a dominance rule, and each
+  contributor's figure.
+- **What is the required range?** A sensitive cell's highest and lowest possible values have to be
+  at least 5 apart (`--range 5`). The true value may be at either end.
+- **What does "hides less" mean?** Fewer cells, and then a smaller sum of hidden counts.
+- **What does a reader know?** The released table, and that no count is negative. Someone who knows
+  more can narrow the ranges: that a hidden cell has to be 0, a second table of the same people, or
+  how this program picks its blanks. Should the owner be able to mark cells as common knowledge?
+- **May a total be hidden?** No. So a table whose totals alone say too much is never released.
+
+## Rules that must always hold
+1. Every sensitive cell is hidden.
+2. Nobody can narrow a sensitive cell to less than the required range from the released table.
+3. Every published cell, total and label is exactly the original.
+4. If neither method passes the audit, no table is released.
+5. Of the results that pass the audit, the one that hides less is released.
+6. A table is refused as unsafe only if no choice of hidden cells could protect it.
