@@ -1,0 +1,62 @@
+// The numbers of a two-way table, without its labels.
+
+pub type Count = Int where 0 <= it <= 0xffff_ffff
+
+// A cell's position among the counts, from 0. Totals have no Place, so they can't be hidden.
+pub data Place { row: Size, column: Size }
+
+pub type Grid {
+  pub readonly counts: List<List<Count>>,
+  pub readonly row_totals: List<Count>,
+  pub readonly column_totals: List<Count>,
+  pub readonly grand_total: Count,
+}
+  claim adds_up(@counts, @row_totals, @column_totals)
+
+pub spec fn adds_up(counts: [List<Count>], row_totals: [Count], column_totals: [Count]) -> Bool {
+  counts.size == row_totals.size
+    and every line in counts { line.size == column_totals.size }
+    and every row, total in row_totals { counts[row].sum() == total }
+    and every column, total in column_totals { counts.sum(line => line[column]) == total }
+}
+
+pub type WrongTotal = row(Size) | column(Size) | grand
+
+// Finds a row or a column whose counts don't add up to its total.
+pub fn wrong_total(
+  counts: [List<Count>],
+  row_totals: [Count],
+  column_totals: [Count],
+) -> WrongTotal? {
+  require counts.size == row_totals.size
+  require every line in counts { line.size == column_totals.size }
+  claim (result is none) == adds_up(counts, row_totals, column_totals)
+
+  for row, total in row_totals {
+    if counts[row].sum() != total { return :row(row) }
+  }
+
+  for column, total in column_totals {
+    if counts.sum(line => line[column]) != total { return :column(column) }
+  }
+
+  none
+}
+
+pub fn Grid.with_totals(
+  counts: [List<Count>],
+  row_totals: [Count],
+  column_totals: [Count],
+  grand_total: Count,
+) -> Grid {
+  require counts.size == row_totals.size
+  require every line in counts { line.size == column_totals.size }
+
+  if wrong_total(counts, row_totals, column_totals) is some(wrong) { fail wrong }
+  if row_totals.sum() != grand_total { fail WrongTotal.grand }
+  Grid { counts, row_totals, column_totals, grand_total }
+}
+
+pub fn Grid.height(self) -> Size { @row_totals.size }
+pub fn Grid.width(self) -> Size { @column_totals.size }
+pub fn Grid.at(self, place: Place) -> Count { @counts[place.row][place.column] }

@@ -1,0 +1,65 @@
+// A table as its CSV file has it: labels in the first row and column, and totals in the last.
+import csv
+import ./grid { Count, Grid }
+
+// The fields are kept as they were written, so that they can be published unchanged.
+pub type Sheet { pub readonly fields: List<List<Text>>, pub readonly grid: Grid }
+
+pub data InvalidTable { reason: Text }
+
+pub fn Sheet.parse(text: Str) -> Sheet {
+  fields = csv.rows(text, ',') catch e { fail InvalidTable { reason: "{e}" } }
+  check_shape(fields)
+  Sheet { grid: read_grid(fields), fields }
+}
+
+fn check_shape(fields: [List<Text>]) {
+  if fields.size < 3 or fields[0].size < 3 {
+    fail InvalidTable { reason: "a table needs labels, counts and totals, both across and down" }
+  }
+
+  width = fields[0].size
+  if fields.first_where(line => line.size != width) is some(line) {
+    found = line.size.with_noun("field", "fields")
+    fail InvalidTable { reason: "row \"{line[0]}\" has {found}, but the header has {width}" }
+  }
+}
+
+fn read_grid(fields: [List<Text>]) -> Grid {
+  header = fields[0]
+  var counts = List<List<Count>>(), row_totals = List<Count>()
+  for line in fields[1..fields.size - 1] {
+    (row, total) = read_row(header, line)
+    counts.push(row)
+    row_totals.push(total)
+  }
+
+  (column_totals, grand_total) = read_row(header, fields[fields.size - 1])
+  Grid.with_totals(counts, row_totals, column_totals, grand_total) catch wrong {
+    reason = match wrong {
+      :row(row) => "row \"{fields[row + 1][0]}\" doesn't add up to the total in the last column"
+      :column(column) =>
+        "column \"{header[column + 1]}\" doesn't add up to the total in the last row"
+      :grand => "the totals don't add up to the grand total"
+    }
+
+    fail InvalidTable { reason }
+  }
+}
+
+// Returns a row's counts and its total.
+fn read_row(header: [Text], line: [Text]) -> (List<Count>, Count) {
+  last = line.size - 1
+  var counts = List<Count>()
+  for at in 1..last { counts.push(read_count(header, line, at)) }
+  (counts, read_count(header, line, last))
+}
+
+fn read_count(header: [Text], line: [Text], at: Size) -> Count {
+  if line[at].trim().parse_digits(10) is some(number) and Count.of(number) is some(count) {
+    return count
+  }
+
+  cell = "row \"{line[0]}\", column \"{header[at]}\""
+  fail InvalidTable { reason: "{cell} isn't a whole number from 0 to 4294967295" }
+}
