@@ -57,6 +57,17 @@ pub fn Grid.with_totals(
   Grid { counts, row_totals, column_totals, grand_total }
 }
 
+// Works out the totals, which have to fit in a Count.
+pub fn Grid.of(counts: [List<Count>]) -> Grid {
+  row_totals = counts.map(line => Count(line.sum()))
+  column_totals = List.filled_by(counts[0].size, column => Count(counts.sum(line => line[column])))
+  Grid.with_totals(counts, row_totals, column_totals, Count(row_totals.sum())) catch _ {
+    panic("the totals were just added up")
+  }
+}
+
 pub fn Grid.height(self) -> Size { @row_totals.size }
 pub fn Grid.width(self) -> Size { @column_totals.size }
 pub fn Grid.at(self, place: Place) -> Count { @counts[place.row][place.column] }
+
+pub fn Grid.has(self, place: Place) -> Bool { place.row < @height() and place.column < @width() }

@@ -1,0 +1,1 @@
+# files: legacy/rectangle_rule.py
