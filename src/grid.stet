@@ -1,6 +1,9 @@
 // The numbers of a two-way table, without its labels.
 
-pub type Count = Int where 0 <= it <= 0xffff_ffff
+// Flows are worked out in 32 bits.
+pub const max_count = 0xffff_ffff
+
+pub type Count = Int where 0 <= it <= max_count
 
 // A cell's position among the counts, from 0. Totals have no Place, so they can't be hidden.
 pub data Place { row: Size, column: Size }

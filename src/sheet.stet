@@ -1,6 +1,6 @@
 // A table as its CSV file has it: labels in the first row and column, and totals in the last.
 import csv
-import ./grid { Count, Grid }
+import ./grid { Count, Grid, max_count }
 
 // The fields are kept as they were written, so that they can be published unchanged.
 pub type Sheet { pub readonly fields: List<List<Text>>, pub readonly grid: Grid }
@@ -61,5 +61,5 @@ fn read_count(header: [Text], line: [Text], at: Size) -> Count {
   }
 
   cell = "row \"{line[0]}\", column \"{header[at]}\""
-  fail InvalidTable { reason: "{cell} isn't a whole number from 0 to 4294967295" }
+  fail InvalidTable { reason: "{cell} isn't a whole number from 0 to {max_count}" }
 }

@@ -1,0 +1,39 @@
+import random
+import ./samples { counts_by_trial, marked, places, random_grid }
+
+fn bounds(counts: [List<Count>], picture: Str) -> Text {
+  possible_ranges(Grid.of(counts), marked(picture))
+    .map(range => "{range.low}-{range.high}")
+    .join(" ")
+}
+
+test "subtraction reveals a lone blank" { expect bounds([[2, 10], [20, 30]], "x") == "2-2" }
+
+test "a rectangle moves until a corner reaches zero" {
+  expect bounds([[2, 10], [20, 30]], "xx xx") == "0-12 0-12 10-22 28-40"
+  expect bounds([[2, 0], [20, 0]], "xx xx") == "2-2 0-0 20-20 0-0"
+}
+
+test "a blank between two cycles is revealed, though its row and column have others" {
+  grid = Grid.of([[9, 9, 9, 9], [9, 9, 3, 9], [9, 9, 9, 9], [9, 9, 9, 9]])
+  expect possible_ranges(grid, marked("xx.. xxx. ..xx ..xx"))
+    .has(Range { place: Place { row: 1, column: 2 }, low: 3, high: 3 })
+}
+
+test "the largest counts have exact ranges" {
+  expect bounds([[1, 2_147_483_647], [2_147_483_647, 0]], "xx xx")
+    == "1-2147483648 0-2147483647 0-2147483647 0-2147483647"
+}
+
+test "a range holds just the counts that trying every table finds" (seed: u32) {
+  var rng = random.new(seed)
+  grid = random_grid(edit rng, max_side: 4, largest: 2)
+  hidden = Set.of(rng.sample(places(grid), rng.between(4, 9)))
+  found = counts_by_trial(grid, hidden)
+  ranges = possible_ranges(grid, hidden)
+  expect ranges.size == hidden.size
+  for range in ranges {
+    expect found.get(range.place)
+      == Set.of(List.filled_by(range.high - range.low + 1, at => range.low + at))
+  }
+}
