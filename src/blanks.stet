@@ -32,6 +32,8 @@ pub type Blanks {
 }
 
 pub fn Blanks.new(grid: Grid, hidden: Set<Place>) -> Blanks {
+  from grid
+
   source = grid.height() + grid.width()
   var edges = List.filled_by(source, node => (source, node))
   var capacities = List.filled(source, u32(0))

@@ -1,0 +1,66 @@
+// Finds a cycle through a cell, as a shortest path from one of its ends back to the other.
+// blanks.stet explains the nodes. Cells that are already hidden cost nothing.
+import ./blanks { Direction, Shift, ends }
+import ./grid { Grid, Place }
+
+// The cycle has to move the cell by `amount`, on top of the move that `shift` has already made.
+pub data Goal { place: Place, direction: Direction, amount: Int, shift: read Shift }
+
+// The number of cells that have to be hidden, and then the sum of their counts.
+type Cost = (Int, Int)
+
+// The cheapest known way to a node, which comes from the node `previous` through `cell`.
+data Route { cost: Cost, previous: Int, cell: Place }
+
+// Returns the cells of the cheapest cycle that aren't hidden yet.
+pub fn cells_to_hide(grid: Grid, hidden: Set<Place>, goal: Goal) -> List<Place>? {
+  if not goal.has_room(grid, goal.place, goal.direction) { return none }
+
+  (finish, start) = ends(grid, goal.place, goal.direction)
+  routes = search(grid, hidden, goal)
+  var cells = List<Place>(), node = finish
+  while node != start {
+    route = try routes[node]
+    if not hidden.has(route.cell) { cells.push(route.cell) }
+    node = route.previous
+  }
+
+  cells
+}
+
+// This is Dijkstra's algorithm.
+fn search(grid: Grid, hidden: Set<Place>, goal: Goal) -> List<Route?> {
+  (finish, start) = ends(grid, goal.place, goal.direction)
+  var routes: List<Route?> = List.filled(grid.height() + grid.width(), none)
+  routes[start] = Route { cost: (0, 0), previous: finish, cell: goal.place }
+  var queue = Heap<(Cost, Int)>()
+  queue.push(((0, 0), start), (a, b) => a < b)
+
+  while queue.pop((a, b) => a < b) is some((spent, node)) and node != finish {
+    if routes[node]?.cost != spent { continue }  // A cheaper route was found after this was queued.
+
+    is_row = node < grid.height()
+    direction: Direction = if is_row { :up } else { :down }
+    for across in 0..(if is_row { grid.width() } else { grid.height() }) {
+      cell = if is_row {
+        Place { row: node, column: across }
+      } else {
+        Place { row: across, column: node - grid.height() }
+      }
+
+      if cell == goal.place or not goal.has_room(grid, cell, direction) { continue }
+
+      (_, next) = ends(grid, cell, direction)
+      cost = if hidden.has(cell) { spent } else { (spent.0 + 1, spent.1 + grid.at(cell)) }
+      if routes[next] is some(known) and known.cost <= cost { continue }
+      routes[next] = Route { cost, previous: node, cell }
+      queue.push((cost, next), (a, b) => a < b)
+    }
+  }
+
+  routes
+}
+
+fn Goal.has_room(self, grid: Grid, cell: Place, direction: Direction) -> Bool {
+  direction is :up or grid.at(cell) + (@shift.get(cell) else 0) >= @amount
+}

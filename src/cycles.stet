@@ -1,0 +1,80 @@
+// The new method: protect each sensitive cell with cheap cycles that reuse the blanks so far. This
+// only proposes cells to hide, and the audit decides whether they're enough.
+import ./blanks { Blanks, Direction, Shift }
+import ./cheapest_cycle { Goal }
+import ./grid { Count, Grid, Place }
+
+// Returns all the cells to hide, including the sensitive ones.
+pub fn cycles(grid: Grid, sensitive: Set<Place>, required_range: Count) -> Set<Place> {
+  var plan = Plan(grid, sensitive, required_range)
+  for place in sensitive {
+    if widest_range(grid, place) >= required_range { plan.protect(place) }
+  }
+
+  plan.hidden
+}
+
+// The range that a cell would have if only the totals were published.
+fn widest_range(grid: Grid, place: Place) -> Int {
+  row_total = grid.row_totals[place.row]
+  column_total = grid.column_totals[place.column]
+  min(row_total, column_total) - max(row_total + column_total - grid.grand_total, 0)
+}
+
+type Plan { grid: read Grid, hidden: Set<Place>, blanks: Blanks, required_range: Count }
+
+fn Plan.new(grid: Grid, take hidden: Set<Place>, required_range: Count) -> Plan {
+  Plan { grid, blanks: Blanks(grid, hidden), hidden, required_range }
+}
+
+// A cell's moves toward its required range, and how much of that range they leave uncovered.
+data Spread { down: Shift, up: Shift, shortfall: Int }
+
+fn Plan.spread(self, place: Place) -> Spread {
+  down = @blanks.move(place, :down, limit: @required_range)
+  rest = @required_range - down[place].abs()
+  up = @blanks.move(place, :up, limit: rest)
+  Spread { shortfall: rest - up[place], down, up }
+}
+
+fn Plan.hiding(self, cells: [Place]) -> Plan {
+  from self
+
+  Plan(@grid, @hidden.union(Set.of(cells)), @required_range)
+}
+
+// Adds cycles until the cell has its range, each time the one that hides least for what it gains.
+fn Plan.protect(edit self, place: Place) {
+  loop {
+    spread = @spread(place)
+    if spread.shortfall == 0 { return }
+
+    best = @candidates(place, spread).min_by(cells => {
+      gain = F64(spread.shortfall - @hiding(cells).spread(place).shortfall)
+      (F64(cells.size) / gain, F64(cells.sum(cell => @grid.at(cell))) / gain)
+    })
+
+    @hidden.extend(best else panic("a cell that's short of its widest range has a cycle"))
+    @blanks = Blanks(@grid, @hidden)
+  }
+}
+
+// The cheapest cycle of all may be so narrow that many are needed. So this looks for one that
+// covers the whole shortfall, then half of it, and so on down to 1.
+fn Plan.candidates(self, place: Place, spread: Spread) -> List<List<Place>> {
+  var found = List<List<Place>>()
+  for direction in Direction.all {
+    shift = if direction is :up { spread.up } else { spread.down }
+    var amount = spread.shortfall
+    while amount > 0 {
+      goal = Goal { place, direction, amount, shift }
+      if cheapest_cycle.cells_to_hide(@grid, @hidden, goal) is some(cells) {
+        found.push_unique(cells)
+      }
+
+      amount /= 2
+    }
+  }
+
+  found
+}
