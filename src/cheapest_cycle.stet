@@ -13,15 +13,15 @@ type Cost = (Int, Int)
 data Route { cost: Cost, previous: Int, cell: Place }
 
 // Returns the cells of the cheapest cycle that aren't hidden yet.
-pub fn cells_to_hide(grid: Grid, hidden: Set<Place>, goal: Goal) -> List<Place>? {
+pub fn cells_to_hide(grid: Grid, hidden: Set<Place>, goal: Goal) -> Set<Place>? {
   if not goal.has_room(grid, goal.place, goal.direction) { return none }
 
   (finish, start) = ends(grid, goal.place, goal.direction)
   routes = search(grid, hidden, goal)
-  var cells = List<Place>(), node = finish
+  var cells = Set<Place>(), node = finish
   while node != start {
     route = try routes[node]
-    if not hidden.has(route.cell) { cells.push(route.cell) }
+    if not hidden.has(route.cell) { cells.add(route.cell) }
     node = route.previous
   }
 

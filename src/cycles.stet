@@ -7,10 +7,9 @@ import ./grid { Count, Grid, Place }
 // Returns all the cells to hide, including the sensitive ones.
 pub fn cycles(grid: Grid, sensitive: Set<Place>, required_range: Count) -> Set<Place> {
   var plan = Plan(grid, sensitive, required_range)
-  for place in sensitive {
-    if widest_range(grid, place) >= required_range { plan.protect(place) }
-  }
-
+  protectable = sensitive.keys().filter(place => widest_range(grid, place) >= required_range)
+  for place in protectable { plan.protect(place) }
+  plan.publish_unneeded(plan.hidden.difference(sensitive).keys(), protectable)
   plan.hidden
 }
 
@@ -37,10 +36,9 @@ fn Plan.spread(self, place: Place) -> Spread {
   Spread { shortfall: rest - up[place], down, up }
 }
 
-fn Plan.hiding(self, cells: [Place]) -> Plan {
-  from self
-
-  Plan(@grid, @hidden.union(Set.of(cells)), @required_range)
+fn Plan.hide_only(edit self, take cells: Set<Place>) {
+  @blanks = Blanks(@grid, cells)
+  @hidden = cells
 }
 
 // Adds cycles until the cell has its range, each time the one that hides least for what it gains.
@@ -50,19 +48,20 @@ fn Plan.protect(edit self, place: Place) {
     if spread.shortfall == 0 { return }
 
     best = @candidates(place, spread).min_by(cells => {
-      gain = F64(spread.shortfall - @hiding(cells).spread(place).shortfall)
-      (F64(cells.size) / gain, F64(cells.sum(cell => @grid.at(cell))) / gain)
+      trial = Plan(@grid, @hidden.union(cells), @required_range)
+      gain = F64(spread.shortfall - trial.spread(place).shortfall)
+      (F64(cells.size) / gain, F64(cells.keys().sum(cell => @grid.at(cell))) / gain)
     })
 
-    @hidden.extend(best else panic("a cell that's short of its widest range has a cycle"))
-    @blanks = Blanks(@grid, @hidden)
+    cycle = best else panic("a cell that's short of its widest range has a cycle")
+    @hide_only(@hidden.union(cycle))
   }
 }
 
 // The cheapest cycle of all may be so narrow that many are needed. So this looks for one that
 // covers the whole shortfall, then half of it, and so on down to 1.
-fn Plan.candidates(self, place: Place, spread: Spread) -> List<List<Place>> {
-  var found = List<List<Place>>()
+fn Plan.candidates(self, place: Place, spread: Spread) -> List<Set<Place>> {
+  var found = List<Set<Place>>()
   for direction in Direction.all {
     shift = if direction is :up { spread.up } else { spread.down }
     var amount = spread.shortfall
@@ -77,4 +76,27 @@ fn Plan.candidates(self, place: Place, spread: Spread) -> List<List<Place>> {
   }
 
   found
+}
+
+// A later cycle can make an earlier one's cells unnecessary. This publishes each of `extras` that
+// the protected cells can do without, largest first.
+fn Plan.publish_unneeded(edit self, extras: [Place], protected: [Place]) {
+  var spreads = Map.of(protected, place => (place, @spread(place)))
+  for extra in extras.sorted_by(cell => -@grid.at(cell)) {
+    trial = Plan(@grid, @hidden.difference(Set.of([extra])), @required_range)
+    if trial.reroute(edit spreads, extra) { @hide_only(trial.hidden) }
+  }
+}
+
+// Finds new moves for the cells whose moves used `published`, and returns whether all of them kept
+// their range. Either way, each entry is still right for a plan that hides `published` as well.
+fn Plan.reroute(self, edit spreads: Map<Place, Spread>, published: Place) -> Bool {
+  for place, edit spread in spreads {
+    if not spread.down.has(published) and not spread.up.has(published) { continue }
+    detour = @spread(place)
+    if detour.shortfall > 0 { return false }
+    spread = detour
+  }
+
+  true
 }
