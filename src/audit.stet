@@ -1,0 +1,60 @@
+// Judges each method's hidden cells, and chooses between the methods.
+import ./grid { Count, Grid, Place }
+import ./ranges { Range, is_reached, possible_ranges }
+
+pub type Method = cycles | rectangles
+
+// Each sensitive cell's lowest and highest possible counts have to be at least `range` apart.
+pub data Requirement { sensitive: Set<Place>, range: Count }
+
+pub spec fn is_safe(grid: Grid, requirement: Requirement, hidden: Set<Place>) -> Bool {
+  every place in requirement.sensitive {
+    hidden.has(place) and any range: Range {
+      range.place == place
+        and is_reached(grid, hidden, range)
+        and range.high - range.low >= requirement.range
+    }
+  }
+}
+
+pub type Audit {
+  pub readonly method: Method,
+  pub readonly hidden: Set<Place>,
+  pub readonly hidden_sum: Int,
+  pub readonly ranges: List<Range>,
+  pub readonly exposed: Set<Place>,  // sensitive cells that are published, or have too little range
+}
+
+pub fn Audit.of(grid: Grid, requirement: Requirement, method: Method, hidden: Set<Place>) -> Audit {
+  claim identical(result.hidden, hidden)
+  claim result.hidden_sum == hidden.keys().sum(place => grid.at(place))
+  claim if result.passed() { is_safe(grid, requirement, hidden) }
+
+  ranges = possible_ranges(grid, hidden)
+  wide = ranges.filter(range => range.high - range.low >= requirement.range)
+  exposed = requirement.sensitive.difference(Set.of(wide.map(range => range.place)))
+  hidden_sum = hidden.keys().sum(place => grid.at(place))
+  Audit { method, hidden, hidden_sum, ranges, exposed }
+}
+
+pub fn Audit.passed(self) -> Bool { @exposed.is_empty() }
+
+// The result that passed and hides least. In a tie it's the first.
+pub fn choose(audits: [Audit]) -> read Audit? {
+  claim (result is none) == not audits.any(audit => audit.passed())
+  claim if result is some(chosen) {
+    chosen.passed() and any audit in audits { identical(audit, chosen) }
+  }
+
+  claim if result is some(chosen) {
+    every other in audits {
+      if other.passed() {
+        chosen.hidden.size < other.hidden.size
+          or chosen.hidden.size == other.hidden.size and chosen.hidden_sum <= other.hidden_sum
+      }
+    }
+  }
+
+  best = try audits.min_by(audit => (not audit.passed(), audit.hidden.size, audit.hidden_sum))
+  if best.passed() { best } else { none }
+}
