@@ -36,26 +36,25 @@ fn Plan.spread(self, place: Place) -> Spread {
   Spread { shortfall: rest - up[place], down, up }
 }
 
-fn Plan.hide_only(edit self, take cells: Set<Place>) {
-  @blanks = Blanks(@grid, cells)
-  @hidden = cells
-}
-
 // Adds cycles until the cell has its range, each time the one that hides least for what it gains.
 fn Plan.protect(edit self, place: Place) {
   loop {
     spread = @spread(place)
     if spread.shortfall == 0 { return }
 
-    best = @candidates(place, spread).min_by(cells => {
-      trial = Plan(@grid, @hidden.union(cells), @required_range)
-      gain = F64(spread.shortfall - trial.spread(place).shortfall)
-      (F64(cells.size) / gain, F64(cells.keys().sum(cell => @grid.at(cell))) / gain)
-    })
-
-    cycle = best else panic("a cell that's short of its widest range has a cycle")
-    @hide_only(@hidden.union(cycle))
+    candidates = @candidates(place, spread)
+    best = candidates.min_by(cells => @cost_per_gain(place, spread, cells))
+      else panic("a cell that's short of its widest range has a cycle")
+    @hidden.add_all(best)
+    @blanks = Blanks(@grid, @hidden)
   }
+}
+
+// How many cells, and then what sum, `cells` would hide for each unit of shortfall that they cover.
+fn Plan.cost_per_gain(self, place: Place, spread: Spread, cells: Set<Place>) -> (F64, F64) {
+  trial = Plan(@grid, @hidden.union(cells), @required_range)
+  gain = F64(spread.shortfall - trial.spread(place).shortfall)
+  (F64(cells.size) / gain, F64(cells.keys().sum(cell => @grid.at(cell))) / gain)
 }
 
 // The cheapest cycle of all may be so narrow that many are needed. So this looks for one that
@@ -84,7 +83,7 @@ fn Plan.publish_unneeded(edit self, extras: [Place], protected: [Place]) {
   var spreads = Map.of(protected, place => (place, @spread(place)))
   for extra in extras.sorted_by(cell => -@grid.at(cell)) {
     trial = Plan(@grid, @hidden.difference(Set.of([extra])), @required_range)
-    if trial.reroute(edit spreads, extra) { @hide_only(trial.hidden) }
+    if trial.reroute(edit spreads, extra) { self = trial }
   }
 }
 
