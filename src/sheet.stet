@@ -1,9 +1,11 @@
 // A table as its CSV file has it: labels in the first row and column, and totals in the last.
 import csv
-import ./grid { Count, Grid, max_count }
+import ./grid { Count, Grid, Place, max_count }
 
 // The fields are kept as they were written, so that they can be published unchanged.
 pub type Sheet { pub readonly fields: List<List<Text>>, pub readonly grid: Grid }
+  claim @fields.size == @grid.height() + 2
+  claim every line in @fields { line.size == @grid.width() + 2 }
 
 pub data InvalidTable { reason: Text }
 
@@ -62,4 +64,38 @@ fn read_count(header: [Text], line: [Text], at: Size) -> Count {
 
   cell = "row \"{line[0]}\", column \"{header[at]}\""
   fail InvalidTable { reason: "{cell} isn't a whole number from 0 to {max_count}" }
+}
+
+// Every hidden cell gets the same mark, so that it doesn't show which ones are sensitive.
+const suppressed = "S"
+
+// Whether `shown` has an S for each hidden cell, and is the original everywhere else.
+pub spec fn Sheet.is_shown_as(self, shown: [List<Text>], hidden: Set<Place>) -> Bool {
+  shown.size == @fields.size and every row, line in @fields {
+    shown[row].size == line.size and every column, original in line {
+      is_count = 0 < row < @fields.size - 1 and 0 < column < line.size - 1
+      if is_count and hidden.has(Place { row: row - 1, column: column - 1 }) {
+        shown[row][column] == "S"
+      } else {
+        shown[row][column] == original
+      }
+    }
+  }
+}
+
+pub fn Sheet.hiding(self, hidden: Set<Place>) -> List<List<Text>> {
+  claim @is_shown_as(result, hidden)
+
+  List.filled_by(@fields.size, row => {
+    List.filled_by(@fields[row].size, column => @shown_field(hidden, row, column))
+  })
+}
+
+fn Sheet.shown_field(self, hidden: Set<Place>, row: Size, column: Size) -> Text {
+  if row > 0 and column > 0 {
+    place = Place { row: row - 1, column: column - 1 }
+    if @grid.has(place) and hidden.has(place) { return suppressed }
+  }
+
+  @fields[row][column]
 }

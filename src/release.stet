@@ -1,0 +1,53 @@
+// Runs both methods on a table, and gives out only a table that passed its audit.
+import ./audit { Audit, Requirement, choose, is_safe }
+import ./cycles { cycles }
+import ./grid { Count }
+import ./old_module
+import ./sheet { Sheet }
+
+pub type Comparison {
+  pub readonly sheet: Sheet,
+  pub readonly requirement: Requirement,
+  pub readonly audits: List<Audit>,
+}
+  claim every audit in @audits {
+    if audit.passed() { is_safe(@sheet.grid, @requirement, audit.hidden) }
+  }
+
+pub fn Comparison.of(sheet: Sheet, threshold: Count, range: Count) -> Comparison {
+  // The audits are of this table, for the range that was asked for and the old module's flags.
+  claim if succeeds {
+    identical(result.sheet, sheet) and result.requirement.range == range
+  }
+
+  claim if succeeds {
+    any old_module.sensitive_cells(_, asked) returned flags {
+      asked == threshold and identical(result.requirement.sensitive, flags)
+    }
+  }
+
+  grid = sheet.grid
+  sensitive = old_module.sensitive_cells(grid, threshold)
+  requirement = Requirement { sensitive, range }
+  by_rectangles =
+    Audit.of(grid, requirement, :rectangles, old_module.rectangles(grid, sensitive, range))
+  by_cycles = Audit.of(grid, requirement, :cycles, cycles(grid, sensitive, range))
+  Comparison { sheet, requirement, audits: [by_cycles, by_rectangles] }
+}
+
+// The fields of the table to release.
+pub fn Comparison.safe_table(self) -> List<List<Text>>? {
+  // If neither method passes the audit, no table is released.
+  claim (result is none) == not @audits.any(audit => audit.passed())
+
+  // Otherwise it's the original with the chosen cells hidden, and those protect every sensitive
+  // cell.
+  claim if result is some(fields) {
+    choose(@audits) is some(chosen)
+      and is_safe(@sheet.grid, @requirement, chosen.hidden)
+      and @sheet.is_shown_as(fields, chosen.hidden)
+  }
+
+  chosen = try choose(@audits)
+  @sheet.hiding(chosen.hidden)
+}

@@ -1,0 +1,23 @@
+import ./grid { Place }
+import ./old_module { OldModule }
+
+const sample = ",a,b,c,T\nx,2,50,7,59\ny,060,70,80,210\nz,8,90,9,107\nT,70,210,96,376"
+const protected = ",a,b,c,T\nx,S,50,S,59\ny,060,70,80,210\nz,S,90,S,107\nT,70,210,96,376"
+
+fn released(text: Str, threshold: Count = 6, range: Count = 5) -> Text? {
+  fields = try Comparison.of(Sheet.parse(text), threshold, range).safe_table()
+  fields.map(line => line.join(",")).join("\n")
+}
+
+test "only the hidden cells change" { expect released(sample) == protected }
+
+test "a table with no sensitive cells is unchanged" {
+  expect released(sample, threshold: 2) == sample
+}
+
+test "nothing is released if neither method passes" { expect released(sample, range: 60) is none }
+
+test "Python can't win by hiding too little" {
+  OldModule.hide_rectangles.answer_next(each([], [Place { row: 0, column: 0 }]))
+  expect released(sample) == protected
+}
