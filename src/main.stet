@@ -1,18 +1,55 @@
-// withhold [TABLE]
+// The command line: reads a table, prints the result and chooses the exit code.
 import cli
 import io
 import system
-import ./sheet { InvalidTable, Sheet }
+import ./grid { max_count }
+import ./old_module { PythonFailed }
+import ./release { Comparison }
+import ./report
+import ./sheet { InvalidTable, Sheet, to_csv }
 
-// Checks that a table adds up.
-data Options { file: cli.File? }
+// Hides cells of a two-way table so that its small counts can't be recovered from the totals.
+type Command =
+  | release(Options)  // print the safe table that hides less
 
+data Options {
+  file: cli.File?,          // CSV, with totals in the last row and column (default: standard input)
+  threshold: Positive = 6,  // counts from 1 to N - 1 are sensitive
+  range: Positive = 5,      // a sensitive cell's lowest and highest possible counts must be N apart
+}
+
+type Positive = Int where 1 <= it <= max_count
+
+Command is cli.Cli
 Options is cli.Cli { file as "TABLE" }
 
-// Reads standard input if there's no file.
-fn read_sheet(file: cli.File?) -> Sheet {
-  bytes = io.reader_or_stdin(file?.path()).read_all()
-  Sheet.parse(bytes.utf8() else fail InvalidTable { reason: "the table isn't UTF-8 text" })
+data NoSafeTable {}
+
+fn print_release(options: Options) {
+  // Nothing is printed but the safe table.
+  claim before io.write_stdout(output) {
+    any Comparison.safe_table(_) returned some(fields) { output == to_csv(fields).bytes }
+  }
+
+  comparison = compare(options)
+  io.print_error(report.summary(comparison))
+  fields = comparison.safe_table() else fail NoSafeTable {}
+  io.write_stdout(to_csv(fields))
+}
+
+fn compare(options: Options) -> Comparison {
+  bytes = io.reader_or_stdin(options.file?.path()).read_all() catch e {
+    fail InvalidTable { reason: "{e}" }
+  }
+
+  text = bytes.utf8() else fail InvalidTable { reason: "the table isn't UTF-8 text" }
+  Comparison.of(Sheet.parse(text), options.threshold, options.range)
+}
+
+fn run(command: Command) {
+  match command {
+    :release(options) => print_release(options)
+  }
 }
 
 fn complain(exit_code: u8, message: Str) -> u8 {
@@ -20,11 +57,13 @@ fn complain(exit_code: u8, message: Str) -> u8 {
 }
 
 fn main() -> u8 {
-  options = cli.read<Options>("withhold") catch e { return cli.report(e) }
-  _ = read_sheet(options.file) catch failure {
+  command = cli.read<Command>("withhold") catch e { return cli.report(e) }
+  run(command) catch failure {
     return match failure {
+      NoSafeTable(_) => complain(1, "neither method passed the audit, so no table can be released")
       InvalidTable(e) => complain(2, e.reason)
-      io.Error(e) => complain(2, "{e}")
+      PythonFailed(e) => complain(3, "the Python module failed: {e.reason}")
+      io.Error(e) => complain(3, "the output is incomplete: {e}")
     }
   }
 

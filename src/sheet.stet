@@ -99,3 +99,10 @@ fn Sheet.shown_field(self, hidden: Set<Place>, row: Size, column: Size) -> Text 
 
   @fields[row][column]
 }
+
+pub fn to_csv(fields: [List<Text>]) -> Text {
+  // `for_people` would change a label such as "+65".
+  var writer = csv.Writer.for_programs(',', line_ending: :lf)
+  for line in fields { writer.write_row(line) }
+  writer.take_text()
+}

@@ -18,10 +18,15 @@ expect_text() {
   grep -qF -- "$2" "$1" || { echo "expected '$2' in $1, but got: $(cat "$1")"; exit 1; }
 }
 
-printf ',a,Total\nx,7,7\nTotal,7,7\n' > in
-expect_exit 0 "$PROGRAM" in
+printf ',a,b,Total\nx,2,10,12\ny,20,30,50\nz,40,50,90\nTotal,62,90,152\n' > in
+printf ',a,b,Total\nx,S,S,12\ny,S,S,50\nz,40,50,90\nTotal,62,90,152\n' > expected
+expect_exit 0 "$PROGRAM" release in
+diff expected out
 
-expect_exit 2 "$PROGRAM" missing
+expect_exit 1 "$PROGRAM" release in --range 13
+diff /dev/null out
+
+expect_exit 2 "$PROGRAM" release missing
 expect_text err 'no such file or folder'
 
 expect_exit 0 "$PROGRAM" --help

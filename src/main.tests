@@ -1,0 +1,103 @@
+// These run the real main, and the real Python, on a simulated machine.
+import random
+import server/scenarios { CommandResult, run_command }
+import ./grid { Grid, Place }
+import ./samples { counts_by_trial, places, random_grid }
+
+const commuters: Str = embed "../examples/commuters.csv"
+
+fn with_tool(scene: fn()) {
+  scenarios.run(main, autostart: false, files: [("commuters.csv", commuters)], scene)
+}
+
+test "the example is released" with scenarios {
+  with_tool(() => {
+    expect run_command("release commuters.csv") == CommandResult {
+      stdout: """
+        District,Car,Bus,Bicycle,Walk,At home,Total
+        Kaikōura,912,S,S,131,405,1498
+        Ōpōtiki,1740,14,S,S,522,2375
+        Mackenzie,1105,S,64,S,610,1804
+        Westland,2210,17,88,342,930,3587
+        Wairoa,1630,9,12,27,415,2093
+        Total,7597,63,215,600,2882,11357
+
+        """,
+      stderr: """
+        3 sensitive cells, required range 5
+        method      hidden cells  their sum  audit
+        cycles                 6        174  passed, chosen
+        rectangles             9        140  passed
+
+        """,
+    }
+  })
+}
+
+test "no table is printed if neither method passes" with scenarios {
+  with_tool(() => {
+    outcome = run_command("release commuters.csv --range 64")
+    expect outcome.exit_code == 1 and outcome.stdout == ""
+    expect outcome.stderr.ends_with(
+      "neither method passed the audit, so no table can be released\n"
+    )
+  })
+}
+
+test "bad input and bad options exit with 2" with scenarios {
+  with_tool(() => {
+    expect run_command("release x")
+      == CommandResult { exit_code: 2, stderr: "withhold: \"x\": no such file or folder\n" }
+    expect run_command("release", input: ",a,T\nx,7,7\nT,7,8") == CommandResult {
+      exit_code: 2,
+      stderr: "withhold: the totals don't add up to the grand total\n",
+    }
+
+    expect run_command("release commuters.csv --range 0").exit_code == 2
+  })
+}
+
+test "labels come back as they were" with scenarios {
+  input = "\"Age, years\",+65,Total\n\"\"\"Other\"\"\nareas\",7,7\nTotal,7,7\n"
+  with_tool(() => { expect run_command("release", input: input).stdout == input })
+}
+
+fn written(grid: Grid, hidden: Set<Place>) -> Text {
+  var text = "{",c".repeat(grid.width())},Total\n"
+  for row, counts in grid.counts {
+    text.add("r")
+    for column, count in counts {
+      text.add(if hidden.has(Place { row, column }) { ",S" } else { ",{count}" })
+    }
+
+    text.add(",{grid.row_totals[row]}\n")
+  }
+
+  text + "Total{grid.column_totals.map(total => ",{total}").join("")},{grid.grand_total}\n"
+}
+
+test "a reader who tries every table can't narrow a sensitive cell" (seed: u32) with scenarios {
+  var rng = random.new(seed)
+  grid = random_grid(edit rng, max_side: 3, largest: 4)
+  threshold = rng.between(2, 3)
+  range = rng.between(1, 4)
+  sensitive = places(grid).filter(place => 0 < grid.at(place) < threshold)
+  with_tool(() => {
+    outcome =
+      run_command("release --threshold {threshold} --range {range}", input: written(grid, Set()))
+    if outcome.exit_code == 0 {
+      fields = outcome.stdout.lines().map(line => line.split(',').list())
+      hidden = Set.of(places(grid).filter(place => fields[place.row + 1][place.column + 1] == "S"))
+      expect outcome.stdout == written(grid, hidden)
+      expect survives_trial(grid, hidden, sensitive, range)
+    } else {
+      expect outcome.exit_code == 1 and outcome.stdout == ""
+      expect not survives_trial(grid, Set.of(places(grid)), sensitive, range)
+    }
+  })
+}
+
+fn survives_trial(grid: Grid, hidden: Set<Place>, sensitive: [Place], range: Int) -> Bool {
+  found = counts_by_trial(grid, hidden)
+  sensitive.all(place => found.get(place) is some(counts) and counts.size > range)
+}
