@@ -2,6 +2,7 @@
 import cli
 import io
 import system
+import ./audit { choose }
 import ./grid { max_count }
 import ./old_module { PythonFailed }
 import ./release { Comparison }
@@ -11,6 +12,7 @@ import ./sheet { InvalidTable, Sheet, to_csv }
 // Hides cells of a two-way table so that its small counts can't be recovered from the totals.
 type Command =
   | release(Options)  // print the safe table that hides less
+  | audit(Options)    // print each hidden cell's true count and range, under both methods
 
 data Options {
   file: cli.File?,          // CSV, with totals in the last row and column (default: standard input)
@@ -37,6 +39,13 @@ fn print_release(options: Options) {
   io.write_stdout(to_csv(fields))
 }
 
+fn print_audit(options: Options) {
+  comparison = compare(options)
+  io.print_error(report.summary(comparison))
+  io.write_stdout(report.cell_ranges(comparison))
+  if choose(comparison.audits) is none { fail NoSafeTable {} }
+}
+
 fn compare(options: Options) -> Comparison {
   bytes = io.reader_or_stdin(options.file?.path()).read_all() catch e {
     fail InvalidTable { reason: "{e}" }
@@ -49,6 +58,7 @@ fn compare(options: Options) -> Comparison {
 fn run(command: Command) {
   match command {
     :release(options) => print_release(options)
+    :audit(options) => print_audit(options)
   }
 }
 

@@ -44,6 +44,37 @@ test "no table is printed if neither method passes" with scenarios {
   })
 }
 
+test "the audit shows where a rectangle is too narrow" with scenarios {
+  input = ",a,b,c,T\nx,1,6,7,14\ny,20,20,20,60\nT,21,26,27,74"
+  with_tool(() => {
+    expect run_command("audit --range 10", input: input) == CommandResult {
+      stdout: """
+        method,row,column,count,low,high,status
+        cycles,x,a,1,0,14,protected
+        cycles,x,b,6,0,14,extra
+        cycles,x,c,7,0,14,extra
+        cycles,y,a,20,7,21,extra
+        cycles,y,b,20,12,26,extra
+        cycles,y,c,20,13,27,extra
+        rectangles,x,a,1,0,7,exposed
+        rectangles,x,b,6,0,7,extra
+        rectangles,y,a,20,14,21,extra
+        rectangles,y,b,20,19,26,extra
+
+        """,
+      stderr: """
+        1 sensitive cell, required range 10
+        method      hidden cells  their sum  audit
+        cycles                 6         74  passed, chosen
+        rectangles             4         47  failed, 1 exposed
+
+        """,
+    }
+
+    expect run_command("audit --range 15", input: input).exit_code == 1
+  })
+}
+
 test "bad input and bad options exit with 2" with scenarios {
   with_tool(() => {
     expect run_command("release x")

@@ -1,6 +1,8 @@
 // Words the audits for the person who runs the command. None of this is fit to publish.
+import csv
 import unicode
 import ./audit { Audit, choose }
+import ./grid { Place }
 import ./release { Comparison }
 
 pub fn summary(comparison: Comparison) -> Text {
@@ -18,4 +20,33 @@ pub fn summary(comparison: Comparison) -> Text {
 
 fn verdict(audit: Audit) -> Text {
   if audit.passed() { "passed" } else { "failed, {audit.exposed.size} exposed" }
+}
+
+// CSV with a line for each cell that each method hides.
+pub fn cell_ranges(comparison: Comparison) -> Text {
+  sheet = comparison.sheet
+  var writer = csv.Writer.for_people(',', line_ending: :lf)
+  writer.write_row(["method", "row", "column", "count", "low", "high", "status"])
+  for audit in comparison.audits {
+    for range in audit.ranges {
+      (row, column) = sheet.labels(range.place)
+      count = sheet.grid.at(range.place)
+      writer.write_row([
+        audit.method.name,
+        row,
+        column,
+        "{count}",
+        "{range.low}",
+        "{range.high}",
+        status(comparison, audit, range.place),
+      ])
+    }
+  }
+
+  writer.take_text()
+}
+
+fn status(comparison: Comparison, audit: Audit, place: Place) -> Text {
+  if audit.exposed.has(place) { return "exposed" }
+  if comparison.requirement.sensitive.has(place) { "protected" } else { "extra" }
 }

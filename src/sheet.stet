@@ -66,6 +66,11 @@ fn read_count(header: [Text], line: [Text], at: Size) -> Count {
   fail InvalidTable { reason: "{cell} isn't a whole number from 0 to {max_count}" }
 }
 
+// The labels of a cell's row and column.
+pub fn Sheet.labels(self, place: Place) -> (Str, Str) {
+  (@fields[place.row + 1][0], @fields[0][place.column + 1])
+}
+
 // Every hidden cell gets the same mark, so that it doesn't show which ones are sensitive.
 const suppressed = "S"
 
