@@ -4,6 +4,7 @@ import io
 import system
 import ./audit { choose }
 import ./grid { max_count }
+import ./invent { invented_table, max_cells }
 import ./old_module { PythonFailed }
 import ./release { Comparison }
 import ./report
@@ -11,8 +12,9 @@ import ./sheet { InvalidTable, Sheet, to_csv }
 
 // Hides cells of a two-way table so that its small counts can't be recovered from the totals.
 type Command =
-  | release(Options)  // print the safe table that hides less
-  | audit(Options)    // print each hidden cell's true count and range, under both methods
+  | release(Options)   // print the safe table that hides less
+  | audit(Options)     // print each hidden cell's true count and range, under both methods
+  | invent(Invention)  // print a made-up table
 
 data Options {
   file: cli.File?,          // CSV, with totals in the last row and column (default: standard input)
@@ -20,10 +22,17 @@ data Options {
   range: Positive = 5,      // a sensitive cell's lowest and highest possible counts must be N apart
 }
 
+data Invention {
+  rows: Positive = 12,    // how many areas
+  columns: Positive = 8,  // how many groups
+  seed: Int = 1,          // the same seed gives the same table
+} where rows <= max_cells / columns, "the totals of over 10,000,000 cells could be too large"
+
 type Positive = Int where 1 <= it <= max_count
 
 Command is cli.Cli
 Options is cli.Cli { file as "TABLE" }
+Invention is cli.Cli
 
 data NoSafeTable {}
 
@@ -59,6 +68,8 @@ fn run(command: Command) {
   match command {
     :release(options) => print_release(options)
     :audit(options) => print_audit(options)
+    :invent(wanted) =>
+      io.write_stdout(to_csv(invented_table(wanted.rows, wanted.columns, wanted.seed)))
   }
 }
 
