@@ -19,7 +19,7 @@ type Command =
 data Options {
   file: cli.File?,          // CSV, with totals in the last row and column (default: standard input)
   threshold: Positive = 6,  // counts from 1 to N - 1 are sensitive
-  range: Positive = 5,      // a sensitive cell's lowest and highest possible counts must be N apart
+  range: Positive = 5,      // a sensitive cell's possible counts must span at least N
 }
 
 data Invention {
@@ -38,6 +38,7 @@ data NoSafeTable {}
 
 fn print_release(options: Options) {
   // Nothing is printed but the safe table.
+  claim never uses Stdout except [io.write_stdout]
   claim before io.write_stdout(output) {
     any Comparison.safe_table(_) returned some(fields) { output == to_csv(fields).bytes }
   }
