@@ -40,9 +40,10 @@ fn wide_cells(grid: Grid, hidden: Set<Place>, required_range: Count) -> Set<Plac
 
 test "a cell is protected whenever hiding the whole table would protect it" (seed: u32) {
   var rng = random.new(seed)
-  grid = random_grid(edit rng, max_side: 6, largest: 12)
+  scale = each(1, 9_000_000)
+  grid = random_grid(edit rng, max_side: 6, largest: 12 * scale)
   sensitive = Set.of(rng.sample(places(grid), rng.between(1, 8)))
-  required_range = Count(rng.between(1, 25))
+  required_range = Count(rng.between(1, 25 * scale))
   hidden = cycles(grid, sensitive, required_range)
   expect hidden.has_all(sensitive)
   expect wide_cells(grid, hidden, required_range).intersection(sensitive)

@@ -17,6 +17,14 @@ test "a table with no sensitive cells is unchanged" {
 
 test "nothing is released if neither method passes" { expect released(sample, range: 60) is none }
 
+// The cycles hide as many cells here, with a sum of 312 to the rectangles' 216.
+test "the rectangles are released when they hide less" {
+  header = ",a,b,c,d,T"
+  totals = "T,346,208,55,310,919"
+  expect released("{header}\nx,154,106,37,54,351\ny,170,100,16,241,527\nz,22,2,2,15,41\n{totals}")
+    == "{header}\nx,154,S,S,S,351\ny,170,100,16,241,527\nz,22,S,S,S,41\n{totals}"
+}
+
 test "Python can't win by hiding too little" {
   OldModule.hide_rectangles.answer_next(each([], [Place { row: 0, column: 0 }]))
   expect released(sample) == protected
