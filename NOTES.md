@@ -21,3 +21,17 @@ SPEC.md is a brief, so these were decided without the owner.
 4. If neither method passes the audit, no table is released.
 5. Of the results that pass the audit, the one that hides less is released.
 6. A table is refused as unsafe only if no choice of hidden cells could protect it.
+
+## Other rules
+- Zeros aren't sensitive, but may be hidden as extra cells.
+- Sensitive and extra cells get the same mark, S. Extra cells need no range of their own.
+- If both methods hide as many cells with the same sum, the cycles are released.
+- The old module takes the rectangle with the least sum that gives a cell its range by itself. If
+  there's none it takes the cheapest, which the audit may then fail.
+- If Python fails, nothing is released, even if the cycles would have passed.
+- A table is refused unless its totals add up. So subtotals, which would give away more than the
+  audit knows of, have to be left out, and mustn't be published separately.
+- Counts and totals are digits, with spaces allowed around them, up to 4,294,967,295. That's the most
+  that the flow library carries. `invent` makes at most 10,000,000 cells, so that its totals fit.
+- Input is UTF-8. Output has LF line endings, no byte-order mark, and quotes only where they're needed.
+- `audit` exits as `release` would, but prints its list even if neither method passes.
