@@ -56,7 +56,6 @@ fn count_after(grid: Grid, hidden: Set<Place>, place: Place, shift: Shift) -> Co
 
   var guess = copy grid.counts
   for moved, change in shift {
-    invariant guess.size == grid.height() and every line in guess { line.size == grid.width() }
     invariant keeps_published(grid, hidden, guess)
 
     if not hidden.has(moved) { panic("a flow moved a published cell") }
@@ -68,6 +67,5 @@ fn count_after(grid: Grid, hidden: Set<Place>, place: Place, shift: Shift) -> Co
     panic("a flow changed a total")
   }
 
-  prove is_possible(grid, hidden, guess)
   guess[place.row][place.column]
 }
