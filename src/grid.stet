@@ -15,6 +15,7 @@ pub type Grid {
   pub readonly grand_total: Count,
 }
   claim adds_up(@counts, @row_totals, @column_totals)
+  claim @row_totals.sum() == @grand_total
 
 pub spec fn adds_up(counts: [List<Count>], row_totals: [Count], column_totals: [Count]) -> Bool {
   counts.size == row_totals.size

@@ -1,15 +1,42 @@
 // A table as its CSV file has it: labels in the first row and column, and totals in the last.
 import csv
+import system
 import ./grid { Count, Grid, Place, max_count }
 
 // The fields are kept as they were written, so that they can be published unchanged.
 pub type Sheet { pub readonly fields: List<List<Text>>, pub readonly grid: Grid }
   claim @fields.size == @grid.height() + 2
   claim every line in @fields { line.size == @grid.width() + 2 }
+  // The numbers that are audited are the ones that the fields spell.
+  claim spells_grid(@fields, @grid)
+
+spec fn spells_grid(fields: [List<Text>], grid: Grid) -> Bool {
+  fields.size == grid.height() + 2
+    and spells_row(fields[fields.size - 1], grid.column_totals, grid.grand_total)
+    and every row, counts in grid.counts {
+      spells_row(fields[row + 1], counts, grid.row_totals[row])
+    }
+}
+
+spec fn spells_row(line: [Text], counts: [Count], total: Count) -> Bool {
+  line.size == counts.size + 2
+    and spells(line[line.size - 1], total)
+    and every column, count in counts { spells(line[column + 1], count) }
+}
+
+spec fn spells(field: [u8], count: Count) -> Bool { field.trim().parse_digits(10) == count }
+
+// Whether a reader of CSV finds just these fields in `text`.
+pub spec fn is_csv_of(text: [u8], fields: [List<Text>]) -> Bool {
+  body = csv.without_bom(text, true)
+  csv.is_table(body, ',', system.no_limit) and csv.has_same_cells(fields, csv.table_of(body, ','))
+}
 
 pub data InvalidTable { reason: Text }
 
 pub fn Sheet.parse(text: Str) -> Sheet {
+  claim if succeeds { is_csv_of(text, result.fields) }
+
   fields = csv.rows(text, ',') catch e { fail InvalidTable { reason: "{e}" } }
   check_shape(fields)
   Sheet { grid: read_grid(fields), fields }
@@ -28,9 +55,15 @@ fn check_shape(fields: [List<Text>]) {
 }
 
 fn read_grid(fields: [List<Text>]) -> Grid {
+  proved require every line in fields { line.size >= 2 }
+  claim if succeeds { spells_grid(fields, result) }
+
   header = fields[0]
   var counts = List<List<Count>>(), row_totals = List<Count>()
-  for line in fields[1..fields.size - 1] {
+  for at, line in fields[1..fields.size - 1] {
+    invariant counts.size == at and row_totals.size == at
+    invariant every done in 0..at { spells_row(fields[done + 1], counts[done], row_totals[done]) }
+
     (row, total) = read_row(header, line)
     counts.push(row)
     row_totals.push(total)
@@ -51,6 +84,8 @@ fn read_grid(fields: [List<Text>]) -> Grid {
 
 // Returns a row's counts and its total.
 fn read_row(header: [Text], line: [Text]) -> (List<Count>, Count) {
+  claim if succeeds and line.size >= 2 { spells_row(line, result.0, result.1) }
+
   last = line.size - 1
   var counts = List<Count>()
   for at in 1..last { counts.push(read_count(header, line, at)) }
@@ -58,6 +93,8 @@ fn read_row(header: [Text], line: [Text]) -> (List<Count>, Count) {
 }
 
 fn read_count(header: [Text], line: [Text], at: Size) -> Count {
+  claim if succeeds { spells(line[at], result) }
+
   if line[at].trim().parse_digits(10) is some(number) and Count.of(number) is some(count) {
     return count
   }
