@@ -143,8 +143,30 @@ fn Sheet.shown_field(self, hidden: Set<Place>, row: Size, column: Size) -> Text 
 }
 
 pub fn to_csv(fields: [List<Text>]) -> Text {
+  // Every field reads back as it was.
+  claim if every line in fields { line.size > 0 } { is_csv_of(result, fields) }
+
   // `for_people` would change a label such as "+65".
   var writer = csv.Writer.for_programs(',', line_ending: :lf)
-  for line in fields { writer.write_row(line) }
+  for at, line in fields {
+    invariant if csv.has_valid_row_sizes(fields) {
+      csv.is_written_table(writer.pending_text(), fields[..at], ',', false)
+    }
+
+    invariant writer.separator_byte() == ',' and not writer.escapes_formulas()
+
+    spec before = writer.pending_text()
+    writer.write_row(line)
+    prove if csv.has_valid_row_sizes(fields) {
+      csv.is_written_table(writer.pending_text(), fields[..at + 1], ',', false)
+    } by {
+      csv.written_table_grows(writer.pending_text(), before, fields, at, writer)
+    }
+  }
+
+  prove if csv.has_valid_row_sizes(fields) { is_csv_of(writer.pending_text(), fields) } by {
+    csv.written_table_reads_back(writer.pending_text(), fields, ',', false)
+  }
+
   writer.take_text()
 }
