@@ -28,7 +28,8 @@ SPEC.md is a brief, so these were decided without the owner.
 - If both methods hide as many cells with the same sum, the cycles are released.
 - The old module takes the rectangle with the least sum that gives a cell its range by itself. If
   there's none it takes the cheapest, which the audit may then fail.
-- If Python fails, nothing is released, even if the cycles would have passed.
+- If Python fails, nothing is released, even if the cycles would have passed. Leaving a small count
+  unflagged is such a failure. Any other cell that it flags is protected too.
 - A table is refused unless its totals add up. So subtotals, which would give away more than the
   audit knows of, have to be left out, and mustn't be published separately.
 - Counts and totals are digits, with spaces allowed around them, up to 4,294,967,295. That's the most

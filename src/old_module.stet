@@ -12,15 +12,62 @@ pub port OldModule {
 
 pub data PythonFailed { reason: Text }
 
+pub spec fn has_small_counts(cells: Set<Place>, grid: Grid, threshold: Count) -> Bool {
+  every place: Place {
+    if grid.has(place) and 1 <= grid.counts[place.row][place.column] < threshold {
+      cells.has(place)
+    }
+  }
+}
+
 pub fn sensitive_cells(grid: Grid, threshold: Count) -> Set<Place> {
+  // Whatever Python answers, no small count is left out.
+  claim if succeeds { has_small_counts(result, grid, threshold) }
+
+  // The result is just what Python flagged, so there's none if Python failed.
+  claim if succeeds {
+    any OldModule.flag_sensitive(counts, asked) returned flags {
+      counts == grid.counts
+        and asked == threshold
+        and every place: Place { result.has(place) == flags.has(place) }
+    }
+  }
+
   places = OldModule.flag_sensitive(grid.counts, threshold) catch e {
     fail PythonFailed { reason: e.message }
   }
 
-  cells_of(grid, places)
+  flagged = cells_of(grid, places)
+  if misses_small_count(flagged, grid, threshold) {
+    fail PythonFailed { reason: "it didn't flag every count below the threshold" }
+  }
+
+  flagged
+}
+
+fn misses_small_count(flagged: Set<Place>, grid: Grid, threshold: Count) -> Bool {
+  claim result == not has_small_counts(flagged, grid, threshold)
+
+  for row, counts in grid.counts {
+    for column, count in counts {
+      if 0 < count < threshold and not flagged.has(Place { row, column }) { return true }
+    }
+  }
+
+  false
 }
 
 pub fn rectangles(grid: Grid, sensitive: Set<Place>, required_range: Count) -> Set<Place> {
+  // The result is just what Python hid, so there's none if Python failed.
+  claim if succeeds {
+    any OldModule.hide_rectangles(counts, cells, asked) returned hidden {
+      counts == grid.counts
+        and cells == sensitive.keys()
+        and asked == required_range
+        and every place: Place { result.has(place) == hidden.has(place) }
+    }
+  }
+
   places = OldModule.hide_rectangles(grid.counts, sensitive.keys(), required_range) catch e {
     fail PythonFailed { reason: e.message }
   }
