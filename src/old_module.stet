@@ -1,5 +1,6 @@
 // Calls the old Python module, legacy/rectangle_rule.py. old_module.py answers the port.
 import glue
+import tasks
 import ./grid { Count, Grid, Place }
 
 pub port OldModule {
@@ -33,11 +34,7 @@ pub fn sensitive_cells(grid: Grid, threshold: Count) -> Set<Place> {
     }
   }
 
-  places = OldModule.flag_sensitive(grid.counts, threshold) catch e {
-    fail PythonFailed { reason: e.message }
-  }
-
-  flagged = cells_of(grid, places)
+  flagged = cells_from(grid, () => OldModule.flag_sensitive(grid.counts, threshold))
   if misses_small_count(flagged, grid, threshold) {
     fail PythonFailed { reason: "it didn't flag every count below the threshold" }
   }
@@ -68,14 +65,23 @@ pub fn rectangles(grid: Grid, sensitive: Set<Place>, required_range: Count) -> S
     }
   }
 
-  places = OldModule.hide_rectangles(grid.counts, sensitive.keys(), required_range) catch e {
-    fail PythonFailed { reason: e.message }
-  }
-
-  cells_of(grid, places)
+  cells_from(grid, () => OldModule.hide_rectangles(grid.counts, sensitive.keys(), required_range))
 }
 
-fn cells_of(grid: Grid, places: [Place]) -> Set<Place> {
+fn cells_from(
+  grid: Grid,
+  call: concurrent fn() -> List<Place> fails glue.LibraryError,
+) -> Set<Place> {
+  // The call panics if Python's process dies, or its answer doesn't fit the type.
+  places = tasks.isolated(call) catch failure {
+    reason = match failure {
+      glue.LibraryError(e) => e.message
+      tasks.StopReport(_) => "it stopped, or its answer wasn't a list of cells"
+    }
+
+    fail PythonFailed { reason }
+  }
+
   if not places.all(place => grid.has(place)) {
     fail PythonFailed { reason: "it named a cell outside the table" }
   }
