@@ -8,7 +8,7 @@ import ./invent { invented_table, max_cells }
 import ./old_module { PythonFailed }
 import ./release { Comparison }
 import ./report
-import ./sheet { InvalidTable, Sheet, to_csv }
+import ./sheet { InvalidTable, Sheet, is_csv_of, to_csv }
 
 // Hides cells of a two-way table so that its small counts can't be recovered from the totals.
 type Command =
@@ -35,6 +35,35 @@ Options is cli.Cli { file as "TABLE" }
 Invention is cli.Cli
 
 data NoSafeTable {}
+
+// A run prints once at most, and in no other way.
+claim never uses Stdout except [io.write_stdout, cli.read, cli.report]
+claim before io.write_stdout(_) { not io.write_stdout called }
+
+// Whatever `release` prints is the table that was chosen for its input and its options.
+claim before io.write_stdout(output) {
+  any cli.read<Command>(_, _, _, _, _) returned command {
+    if command is :release(options) { is_chosen_table(output, options) }
+  }
+}
+
+spec fn is_chosen_table(output: [u8], options: Options) -> Bool {
+  any Comparison.of(sheet, threshold, range) returned comparison {
+    was_read(options.file, sheet.fields)
+      and threshold == options.threshold
+      and range == options.range
+      and comparison.safe_table() is some(shown)
+      and is_csv_of(output, shown)
+  }
+}
+
+spec fn was_read(file: cli.File?, fields: [List<Text>]) -> Bool {
+  any io.reader_or_stdin(path) returned opened {
+    identical(path, file?.path()) and any io.Reader.read_all(reader, _) returned input {
+      identical(reader, opened) and is_csv_of(input, fields)
+    }
+  }
+}
 
 fn print_release(options: Options) {
   // Nothing is printed but the safe table.
@@ -66,6 +95,8 @@ fn compare(options: Options) -> Comparison {
 }
 
 fn run(command: Command) {
+  claim if succeeds { io.write_stdout returned _ }
+
   match command {
     :release(options) => print_release(options)
     :audit(options) => print_audit(options)
@@ -79,6 +110,9 @@ fn complain(exit_code: u8, message: Str) -> u8 {
 }
 
 fn main() -> u8 {
+  // A command reports success only if its output was written.
+  claim if result == 0 { io.write_stdout returned _ or cli.read failed _ }
+
   command = cli.read<Command>("withhold") catch e { return cli.report(e) }
   run(command) catch failure {
     return match failure {

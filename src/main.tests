@@ -4,7 +4,7 @@ import random
 import server/scenarios { CommandResult, run_command }
 import ./grid { Count, Grid, Place }
 import ./old_module { OldModule }
-import ./samples { counts_by_trial, places, random_grid }
+import ./samples { counts_by_trial, marked, places, random_grid }
 
 const commuters: Str = embed "../examples/commuters.csv"
 
@@ -43,6 +43,41 @@ test "no table is printed if neither method passes" with scenarios {
     expect outcome.stderr.ends_with(
       "neither method passed the audit, so no table can be released\n"
     )
+  })
+}
+
+test "a raised threshold hides the count just below it, and not the one at it" with scenarios {
+  count = Count(each(6, 7, 100, 70_000, 1_000_000_000))
+  grid = Grid.of([[count, count + 1], [count + 1, count + 1]])
+  input = written(grid, Set())
+  with_tool(() => {
+    expect run_command("release --threshold {count + 1}", input: input).stdout
+      == written(grid, marked("xx xx"))
+    expect run_command("release --threshold {count}", input: input).stdout == input
+  })
+}
+
+// The first two columns let the 1 be anything from 0 to `range`, and the third adds one more.
+test "a range of any size is kept exactly" with scenarios {
+  range = Count(each(30, 101, 70_000, 1_000_000_000))
+  grid = Grid.of([[1, range - 1, 20], [range, 20, 30]])
+  input = written(grid, Set())
+  with_tool(() => {
+    expect run_command("release --range {range + 1}", input: input).stdout
+      == written(grid, marked("xxx xxx"))
+    expect run_command("release --range {range}", input: input).stdout
+      == written(grid, marked("xx. xx."))
+    refused = run_command("release --range {range + 2}", input: input)
+    expect refused.exit_code == 1 and refused.stdout == ""
+  })
+}
+
+test "by default a 5 is sensitive, and a 6 isn't" with scenarios {
+  (count, picture) = each((5, "xx xx"), (6, ""))
+  grid = Grid.of([[Count(count), 10], [10, 10]])
+  with_tool(() => {
+    expect run_command("release", input: written(grid, Set())).stdout
+      == written(grid, marked(picture))
   })
 }
 
