@@ -8,6 +8,7 @@ import ./invent { invented_table, max_cells }
 import ./old_module { PythonFailed }
 import ./release { Comparison }
 import ./report
+import ./rules { protects }
 import ./sheet { InvalidTable, Sheet, is_csv_of, to_csv }
 
 // Hides cells of a two-way table so that its small counts can't be recovered from the totals.
@@ -40,20 +41,22 @@ data NoSafeTable {}
 claim never uses Stdout except [io.write_stdout, cli.read, cli.report]
 claim before io.write_stdout(_) { not io.write_stdout called }
 
-// Whatever `release` prints is the table that was chosen for its input and its options.
+// Whatever `release` prints is the table that was chosen for its input and its options, and gives
+// away no small count.
 claim before io.write_stdout(output) {
   any cli.read<Command>(_, _, _, _, _) returned command {
-    if command is :release(options) { is_chosen_table(output, options) }
+    if command is :release(options) { is_safe_release(output, options) }
   }
 }
 
-spec fn is_chosen_table(output: [u8], options: Options) -> Bool {
+spec fn is_safe_release(output: [u8], options: Options) -> Bool {
   any Comparison.of(sheet, threshold, range) returned comparison {
     was_read(options.file, sheet.fields)
       and threshold == options.threshold
       and range == options.range
       and comparison.safe_table() is some(shown)
       and is_csv_of(output, shown)
+      and protects(sheet.fields, shown, options.threshold, options.range)
   }
 }
 

@@ -1,23 +1,30 @@
 // Runs both methods on a table, and gives out only a table that passed its audit.
+part proofs/release
+
 import ./audit { Audit, Requirement, choose, is_safe }
 import ./cycles { cycles }
 import ./grid { Count }
 import ./old_module
+import ./rules { protects }
 import ./sheet { Sheet }
 
 pub type Comparison {
   pub readonly sheet: Sheet,
+  pub readonly threshold: Count,
   pub readonly requirement: Requirement,
   pub readonly audits: List<Audit>,
 }
+  claim old_module.has_small_counts(@requirement.sensitive, @sheet.grid, @threshold)
   claim every audit in @audits {
     if audit.passed() { is_safe(@sheet.grid, @requirement, audit.hidden) }
   }
 
 pub fn Comparison.of(sheet: Sheet, threshold: Count, range: Count) -> Comparison {
-  // The audits are of this table, for the range that was asked for and the old module's flags.
+  // The audits are of this table, for the options that were asked for and the old module's flags.
   claim if succeeds {
-    identical(result.sheet, sheet) and result.requirement.range == range
+    identical(result.sheet, sheet)
+      and result.threshold == threshold
+      and result.requirement.range == range
   }
 
   claim if succeeds {
@@ -32,7 +39,7 @@ pub fn Comparison.of(sheet: Sheet, threshold: Count, range: Count) -> Comparison
   by_rectangles =
     Audit.of(grid, requirement, :rectangles, old_module.rectangles(grid, sensitive, range))
   by_cycles = Audit.of(grid, requirement, :cycles, cycles(grid, sensitive, range))
-  Comparison { sheet, requirement, audits: [by_cycles, by_rectangles] }
+  Comparison { sheet, threshold, requirement, audits: [by_cycles, by_rectangles] }
 }
 
 // The fields of the table to release.
@@ -48,6 +55,13 @@ pub fn Comparison.safe_table(self) -> List<List<Text>>? {
       and @sheet.is_shown_as(fields, chosen.hidden)
   }
 
+  // Its reader can't see or narrow down any small count.
+  claim if result is some(fields) {
+    protects(@sheet.fields, fields, @threshold, @requirement.range)
+  }
+
   chosen = try choose(@audits)
-  @sheet.hiding(chosen.hidden)
+  shown = @sheet.hiding(chosen.hidden)
+  proof safe_cells_protect(@sheet, @requirement, chosen.hidden, shown, @threshold)
+  shown
 }
