@@ -30,6 +30,16 @@ pub fn Audit.of(grid: Grid, requirement: Requirement, method: Method, hidden: Se
   claim result.hidden_sum == hidden.keys().sum(place => grid.at(place))
   claim if result.passed() { is_safe(grid, requirement, hidden) }
 
+  // It fails only for a sensitive cell that's published, or whose range was found to be too narrow.
+  claim every place in result.exposed {
+    requirement.sensitive.has(place)
+      and if hidden.has(place) {
+        any range in result.ranges {
+          range.place == place and range.high - range.low < requirement.range
+        }
+      }
+  }
+
   ranges = possible_ranges(grid, hidden)
   wide = ranges.filter(range => range.high - range.low >= requirement.range)
   exposed = requirement.sensitive.difference(Set.of(wide.map(range => range.place)))

@@ -33,6 +33,9 @@ pub spec fn is_reached(grid: Grid, hidden: Set<Place>, range: Range) -> Bool {
 // Returns each hidden cell's range, in reading order.
 pub fn possible_ranges(grid: Grid, hidden: Set<Place>) -> List<Range> {
   claim every range in result { hidden.has(range.place) and is_reached(grid, hidden, range) }
+  claim every place in hidden {
+    any range in result { range.place == place }
+  }
 
   blanks = Blanks(grid, hidden)
   places = hidden.keys().sorted_by(place => (place.row, place.column))

@@ -28,9 +28,27 @@ pub fn Comparison.of(sheet: Sheet, threshold: Count, range: Count) -> Comparison
   }
 
   claim if succeeds {
-    any old_module.sensitive_cells(_, asked) returned flags {
-      asked == threshold and identical(result.requirement.sensitive, flags)
+    any old_module.sensitive_cells(grid, asked) returned flags {
+      identical(grid, sheet.grid)
+        and asked == threshold
+        and identical(result.requirement.sensitive, flags)
     }
+  }
+
+  // Each method's cells are audited. The cycles come first, so that they win a tie.
+  claim if succeeds {
+    flags = result.requirement.sensitive
+    result.audits is [first, second]
+      and identical(
+        first,
+        Audit.of(sheet.grid, result.requirement, :cycles, cycles(sheet.grid, flags, range)),
+      )
+      and any old_module.rectangles(grid, cells, asked) returned hidden {
+        identical(grid, sheet.grid)
+          and identical(cells, flags)
+          and asked == range
+          and identical(second, Audit.of(sheet.grid, result.requirement, :rectangles, hidden))
+      }
   }
 
   grid = sheet.grid

@@ -1,5 +1,6 @@
 import ./grid { Place }
 import ./old_module { OldModule }
+import ./samples { marked }
 
 const sample = ",a,b,c,T\nx,2,50,7,59\ny,060,70,80,210\nz,8,90,9,107\nT,70,210,96,376"
 const protected = ",a,b,c,T\nx,S,50,S,59\ny,060,70,80,210\nz,S,90,S,107\nT,70,210,96,376"
@@ -23,6 +24,12 @@ test "the rectangles are released when they hide less" {
   totals = "T,346,208,55,310,919"
   expect released("{header}\nx,154,106,37,54,351\ny,170,100,16,241,527\nz,22,2,2,15,41\n{totals}")
     == "{header}\nx,154,S,S,S,351\ny,170,100,16,241,527\nz,22,S,S,S,41\n{totals}"
+}
+
+test "the cycles are released in a tie" {
+  OldModule.hide_rectangles.answer_next(marked(each("xx. xx.", "x.x x.x")).keys())
+  expect released(",a,b,c,T\nx,2,10,10,22\ny,20,30,30,80\nT,22,40,40,102")
+    == ",a,b,c,T\nx,S,S,10,22\ny,S,S,30,80\nT,22,40,40,102"
 }
 
 test "Python can't win by hiding too little" {
