@@ -1,6 +1,6 @@
 // Judges each method's hidden cells, and chooses between the methods.
 import ./grid { Count, Grid, Place }
-import ./ranges { Range, is_reached, possible_ranges }
+import ./ranges { Range, is_reached, possible_ranges, widest_range }
 
 pub type Method = cycles | rectangles
 
@@ -15,6 +15,17 @@ pub spec fn is_safe(grid: Grid, requirement: Requirement, hidden: Set<Place>) ->
         and range.high - range.low >= requirement.range
     }
   }
+}
+
+pub spec fn cannot_be_safe(grid: Grid, requirement: Requirement) -> Bool {
+  every hidden: Set<Place> { not is_safe(grid, requirement, hidden) }
+}
+
+// Whether the totals alone leave a sensitive cell too little range.
+pub fn is_exposed_by_totals(grid: Grid, requirement: Requirement) -> Bool {
+  claim if result { cannot_be_safe(grid, requirement) }
+
+  requirement.sensitive.any(place => widest_range(grid, place) < requirement.range)
 }
 
 pub type Audit {

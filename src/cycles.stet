@@ -3,6 +3,7 @@
 import ./blanks { Blanks, Direction, Shift }
 import ./cheapest_cycle { Goal }
 import ./grid { Count, Grid, Place }
+import ./ranges { widest_range }
 
 // Returns all the cells to hide, including the sensitive ones.
 pub fn cycles(grid: Grid, sensitive: Set<Place>, required_range: Count) -> Set<Place> {
@@ -11,13 +12,6 @@ pub fn cycles(grid: Grid, sensitive: Set<Place>, required_range: Count) -> Set<P
   for place in protectable { plan.protect(place) }
   plan.publish_unneeded(plan.hidden.difference(sensitive).keys(), protectable)
   plan.hidden
-}
-
-// The range that a cell would have if only the totals were published.
-fn widest_range(grid: Grid, place: Place) -> Int {
-  row_total = grid.row_totals[place.row]
-  column_total = grid.column_totals[place.column]
-  min(row_total, column_total) - max(row_total + column_total - grid.grand_total, 0)
 }
 
 type Plan { grid: read Grid, hidden: Set<Place>, blanks: Blanks, required_range: Count }

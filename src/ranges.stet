@@ -1,4 +1,6 @@
 // What a reader can work out about each hidden cell from the published cells and the totals.
+part proofs/ranges
+
 import parallel
 import ./blanks { Blanks, Shift }
 import ./grid { Count, Grid, Place, adds_up, wrong_total }
@@ -28,6 +30,32 @@ pub data Range { place: Place, low: Count, high: Count }
 
 pub spec fn is_reached(grid: Grid, hidden: Set<Place>, range: Range) -> Bool {
   could_be(grid, hidden, range.place, range.low) and could_be(grid, hidden, range.place, range.high)
+}
+
+// The range that a cell would have if only the totals were published.
+pub fn widest_range(grid: Grid, place: Place) -> Int {
+  // No choice of hidden cells gives it more.
+  claim every hidden: Set<Place> {
+    every range: Range {
+      if range.place == place and is_reached(grid, hidden, range) {
+        range.high - range.low <= result
+      }
+    }
+  }
+
+  row_total = grid.row_totals[place.row]
+  column_total = grid.column_totals[place.column]
+  lowest = max(row_total + column_total - grid.grand_total, 0)
+  highest = min(row_total, column_total)
+  prove every guess: List<List<Count>> {
+    if adds_up(guess, grid.row_totals, grid.column_totals) {
+      lowest <= guess[place.row][place.column] <= highest
+    }
+  } by {
+    totals_bound_cell(grid, guess, place)
+  }
+
+  highest - lowest
 }
 
 // Returns each hidden cell's range, in reading order.

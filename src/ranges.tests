@@ -37,3 +37,11 @@ test "a range holds just the counts that trying every table finds" (seed: u32) {
       == Set.of(List.filled_by(range.high - range.low + 1, at => range.low + at))
   }
 }
+
+test "the widest range is the one that hiding every cell gives" (seed: u32) {
+  var rng = random.new(seed)
+  grid = random_grid(edit rng, max_side: 4, largest: each(2, 250_000_000))
+  for range in possible_ranges(grid, Set.of(places(grid))) {
+    expect widest_range(grid, range.place) == range.high - range.low
+  }
+}

@@ -1,7 +1,7 @@
 // Runs both methods on a table, and gives out only a table that passed its audit.
 part proofs/release
 
-import ./audit { Audit, Requirement, choose, is_safe }
+import ./audit { Audit, Requirement, cannot_be_safe, choose, is_exposed_by_totals, is_safe }
 import ./cycles { cycles }
 import ./grid { Count }
 import ./old_module
@@ -18,6 +18,7 @@ pub type Comparison {
   claim every audit in @audits {
     if audit.passed() { is_safe(@sheet.grid, @requirement, audit.hidden) }
   }
+  claim @audits.any(audit => audit.passed()) or cannot_be_safe(@sheet.grid, @requirement)
 
 pub fn Comparison.of(sheet: Sheet, threshold: Count, range: Count) -> Comparison {
   // The audits are of this table, for the options that were asked for and the old module's flags.
@@ -57,6 +58,12 @@ pub fn Comparison.of(sheet: Sheet, threshold: Count, range: Count) -> Comparison
   by_rectangles =
     Audit.of(grid, requirement, :rectangles, old_module.rectangles(grid, sensitive, range))
   by_cycles = Audit.of(grid, requirement, :cycles, cycles(grid, sensitive, range))
+  if not by_cycles.passed()
+      and not by_rectangles.passed()
+      and not is_exposed_by_totals(grid, requirement) {
+    panic("both methods failed on a table that could be protected")
+  }
+
   Comparison { sheet, threshold, requirement, audits: [by_cycles, by_rectangles] }
 }
 
@@ -64,6 +71,9 @@ pub fn Comparison.of(sheet: Sheet, threshold: Count, range: Count) -> Comparison
 pub fn Comparison.safe_table(self) -> List<List<Text>>? {
   // If neither method passes the audit, no table is released.
   claim (result is none) == not @audits.any(audit => audit.passed())
+
+  // A table is refused only if no choice of hidden cells could protect it.
+  claim if result is none { cannot_be_safe(@sheet.grid, @requirement) }
 
   // Otherwise it's the original with the chosen cells hidden, and those protect every sensitive
   // cell.
