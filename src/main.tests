@@ -1,7 +1,7 @@
 // These run the real main on a simulated machine, and the real Python unless they replace it.
 import glue
 import random
-import server/scenarios { CommandResult, run_command }
+import server/scenarios { CommandResult, run_command, write_file }
 import ./grid { Count, Grid, Place }
 import ./old_module { OldModule }
 import ./samples { counts_by_trial, marked, places, random_grid }
@@ -122,6 +122,12 @@ test "bad input and bad options exit with 2" with scenarios {
     }
 
     expect run_command("release commuters.csv --range 0").exit_code == 2
+    expect run_command("release commuters.csv --threshold 0").exit_code == 2
+    expect run_command("invent --rows 10001 --columns 1000").exit_code == 2
+
+    write_file("latin1.csv", concat([",Caf", [0xe9], ",T\nx,7,7\nT,7,7"]))
+    expect run_command("release latin1.csv")
+      == CommandResult { exit_code: 2, stderr: "withhold: the table isn't UTF-8 text\n" }
   })
 }
 
@@ -152,6 +158,13 @@ test "an error in Python exits with 3, and prints no table"
   with_tool(() => {
     expect run_command(command, input: ",a,b,T\nx,2,10,12\ny,20,30,50\nT,22,40,62")
       == CommandResult { exit_code: 3, stderr: "withhold: the Python module failed: {message}\n" }
+  })
+}
+
+test "invent follows its options" with scenarios {
+  with_tool(() => {
+    expect run_command("invent --rows 3 --columns 2 --seed 7")
+      == CommandResult { stdout: to_csv(invented_table(rows: 3, columns: 2, seed: 7)) }
   })
 }
 

@@ -1,5 +1,6 @@
 // These run the real Python, unless they set its answer.
-import ./samples { marked }
+import random
+import ./samples { counts_by_trial, marked, places, random_grid }
 
 test "counts below the threshold are flagged, but not zeros" {
   grid = Grid.of([[0, 1, 5], [6, 7, 2]])
@@ -25,6 +26,24 @@ test "each rectangle ignores the others" {
 
 test "a single row has no rectangles" {
   expect rectangles(Grid.of([[1, 40, 10]]), marked("x"), 5) == marked("x")
+}
+
+fn sum_of(grid: Grid, cells: Set<Place>) -> Int { cells.keys().sum(cell => grid.at(cell)) }
+
+test "a cell's rectangle is as cheap as any that trying them all finds" (seed: u32) {
+  var rng = random.new(seed)
+  grid = random_grid(edit rng, max_side: 4, largest: 6)
+  cell = places(grid)[rng.below(grid.height() * grid.width())]
+  range = Count(rng.between(1, 8))
+  candidates = places(grid)
+    .filter(far => far.row != cell.row and far.column != cell.column)
+    .map(far => Set.of([cell, far, Place { ..cell, row: far.row }, Place { ..far, row: cell.row }]))
+  wide = candidates.filter(corners => counts_by_trial(grid, corners)[cell].size > range)
+  allowed = if wide.is_empty() { candidates } else { wide }
+
+  hidden = rectangles(grid, Set.of([cell]), range)
+  expect if allowed.is_empty() { hidden == Set.of([cell]) } else { allowed.has(hidden) }
+  expect allowed.all(corners => sum_of(grid, hidden) <= sum_of(grid, corners))
 }
 
 test "an answer that names a cell outside the table is refused" {

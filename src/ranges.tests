@@ -1,4 +1,5 @@
 import random
+import ./grid { max_count }
 import ./samples { counts_by_trial, marked, places, random_grid }
 
 fn bounds(counts: [List<Count>], picture: Str) -> Text {
@@ -36,6 +37,20 @@ test "a range holds just the counts that trying every table finds" (seed: u32) {
     expect found.get(range.place)
       == Set.of(List.filled_by(range.high - range.low + 1, at => range.low + at))
   }
+}
+
+// Counts this large can't be tried one by one, so this extends the test above to them.
+test "multiplying every count multiplies every range" (seed: u32) {
+  var rng = random.new(seed)
+  grid = random_grid(edit rng, max_side: 4, largest: 2)
+  hidden = Set.of(rng.sample(places(grid), rng.between(4, 9)))
+  scale = each(101, max_count / 32)
+  scaled = Grid.of(grid.counts.map(line => line.map(count => Count(count * scale))))
+  expect possible_ranges(scaled, hidden) == possible_ranges(grid, hidden).map(range => Range {
+    place: range.place,
+    low: Count(range.low * scale),
+    high: Count(range.high * scale),
+  })
 }
 
 test "the widest range is the one that hiding every cell gives" (seed: u32) {

@@ -6,9 +6,11 @@ import os
 import subprocess
 
 
-def run(arguments, text=None):
+def run(arguments, text=None, exit_code=0):
     command = [os.environ["PROGRAM"], *arguments.split()]
-    return subprocess.run(command, input=text, stdout=subprocess.PIPE, text=True, check=True).stdout
+    outcome = subprocess.run(command, input=text, stdout=subprocess.PIPE, text=True)
+    assert outcome.returncode == exit_code, f"{arguments} exited with {outcome.returncode}"
+    return outcome.stdout
 
 
 def units_around(blanks, cell, start, finish, limit):
@@ -37,10 +39,11 @@ def units_around(blanks, cell, start, finish, limit):
     return limit
 
 
-def check(rows, columns, required_range):
+def check(rows, columns, required_range, threshold=6):
     table = run(f"invent --rows {rows} --columns {columns}")
     original = csv.reader(table.splitlines())
-    released = csv.reader(run(f"release --range {required_range}", table).splitlines())
+    options = f"--range {required_range} --threshold {threshold}"
+    released = csv.reader(run(f"release {options}", table).splitlines())
 
     blanks = {}
     for row, lines in enumerate(zip(original, released, strict=True)):
@@ -50,9 +53,9 @@ def check(rows, columns, required_range):
                 blanks[f"row {row}", f"column {column}"] = int(before)
             else:
                 assert after == before, f"{row}, {column} changed"
-                assert not (is_count and 1 <= int(before) <= 5), f"{row}, {column} is published"
+                assert not (is_count and 1 <= int(before) < threshold), f"{row}, {column} is shown"
 
-    sensitive = {cell: count for cell, count in blanks.items() if 1 <= count <= 5}
+    sensitive = {cell: count for cell, count in blanks.items() if 1 <= count < threshold}
     assert sensitive
     for cell, count in sensitive.items():
         row, column = cell
@@ -61,6 +64,23 @@ def check(rows, columns, required_range):
         assert down + up >= required_range, f"{cell} is exposed"
 
 
+def check_refused(rows, columns, required_range, threshold):
+    table = run(f"invent --rows {rows} --columns {columns}")
+
+    # No cell can exceed its row's total, so nothing can protect a small count in a small row.
+    lines = [[int(field) for field in line.split(",")[1:]] for line in table.splitlines()[1:-1]]
+    assert any(
+        total < required_range and 1 <= count < threshold
+        for *counts, total in lines
+        for count in counts
+    )
+
+    options = f"--range {required_range} --threshold {threshold}"
+    assert run(f"release {options}", table, exit_code=1) == ""
+
+
 check(rows=67, columns=20, required_range=20)
 check(rows=100, columns=100, required_range=5)
 check(rows=600, columns=20, required_range=5)
+check(rows=30, columns=30, required_range=150, threshold=20)
+check_refused(rows=30, columns=12, required_range=150, threshold=20)
