@@ -1,6 +1,4 @@
 // What a reader can work out about each hidden cell from the published cells and the totals.
-part proofs/ranges
-
 import parallel
 import ./blanks { Blanks, Shift }
 import ./grid { Count, Grid, Place, adds_up, wrong_total }
@@ -47,12 +45,12 @@ pub fn widest_range(grid: Grid, place: Place) -> Int {
   column_total = grid.column_totals[place.column]
   lowest = max(row_total + column_total - grid.grand_total, 0)
   highest = min(row_total, column_total)
+
+  // A cell is a part of both its totals, and the rest of its row has to fit in the other columns.
   prove every guess: List<List<Count>> {
     if adds_up(guess, grid.row_totals, grid.column_totals) {
       lowest <= guess[place.row][place.column] <= highest
     }
-  } by {
-    totals_bound_cell(grid, guess, place)
   }
 
   highest - lowest

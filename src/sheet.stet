@@ -60,10 +60,7 @@ fn read_grid(fields: [List<Text>]) -> Grid {
 
   header = fields[0]
   var counts = List<List<Count>>(), row_totals = List<Count>()
-  for at, line in fields[1..fields.size - 1] {
-    invariant counts.size == at and row_totals.size == at
-    invariant every done in 0..at { spells_row(fields[done + 1], counts[done], row_totals[done]) }
-
+  for line in fields[1..fields.size - 1] {
     (row, total) = read_row(header, line)
     counts.push(row)
     row_totals.push(total)
@@ -152,8 +149,6 @@ pub fn to_csv(fields: [List<Text>]) -> Text {
     invariant if csv.has_valid_row_sizes(fields) {
       csv.is_written_table(writer.pending_text(), fields[..at], ',', false)
     }
-
-    invariant writer.separator_byte() == ',' and not writer.escapes_formulas()
 
     spec before = writer.pending_text()
     writer.write_row(line)

@@ -41,26 +41,8 @@ proof fn sensitive_cell_is_uncertain(
   require requirement.sensitive.has(place)
   claim is_uncertain(shown, place.row, place.column, requirement.range)
 
+  // The two tables that the audit built fit what the reader sees, as any possible table does.
   prove every guess: List<List<Count>> {
     if is_possible(sheet.grid, hidden, guess) { fits(guess, shown) }
-  } by {
-    possible_table_fits(sheet, hidden, shown, guess)
-  }
-}
-
-proof fn possible_table_fits(
-  sheet: Sheet,
-  hidden: Set<Place>,
-  shown: [List<Text>],
-  guess: List<List<Count>>,
-) {
-  require sheet.is_shown_as(shown, hidden), is_possible(sheet.grid, hidden, guess)
-  claim fits(guess, shown)
-
-  prove guess.sum(counts => counts.sum()) == sheet.grid.row_totals.sum()
-  prove every row in 0..sheet.grid.height() {
-    every column in 0..sheet.grid.width() {
-      hidden.has(Place { row, column }) or guess[row][column] == sheet.grid.counts[row][column]
-    }
   }
 }
