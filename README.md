@@ -37,7 +37,7 @@ the hidden cells, and `audit` prints their true counts.
 - `--range 5`, the default, keeps a sensitive cell's lowest and highest possible counts at least 5
   apart.
 - The exit code is 1 if no table is safe, 2 for a bad table or option, and 3 if Python or the output
-  failed.
+  failed. It's also 2 if Python can't start at all, as when tmp/main.foreign is missing.
 
 On 200 invented 12 × 8 tables, the cycles hid 974 extra cells and the rectangles 1,808. The search
 is greedy, so it may not find the fewest. A 100 × 100 table takes under a second. A 2,400 × 20 table
@@ -47,18 +47,33 @@ with 4,000 sensitive cells takes about 15 seconds, or minutes if the range is we
 "Possible" means possible to a reader who has just the released table, and knows that no count is
 negative. NOTES.md says what that leaves out.
 
-**Proved,** from the table as it was read to the fields that are written as CSV:
-- `release` prints only a result that passed the audit, and no table if neither did.
-- In a result that passed, every cell that Python flagged is hidden. For each, two tables fit all
-  that's published and differ there by at least the required range. This is checked on every run:
-  the audit builds both tables and adds them up, and the proof is that a pass means that much.
-- Every label, total and published cell is exactly the original text.
-- No result that passed hides fewer cells than the chosen one, or as many with a smaller sum.
+**Proved,** from the parsed options and the bytes that `release` reads to the bytes that it prints.
+The claim is in src/main.stet, and src/rules.stet says what it means for a reader.
+- The output is one CSV table. Every label, total and published cell is exactly the input's text,
+  and every other cell is an S.
+- The audits are of the numbers that the input spells, under the given `--threshold` and `--range`.
+- Both methods' cells are audited, against every cell that Python flagged.
+- Only a result that passed is printed. No table is printed if neither passed, or if Python failed.
+- No result that passed hides fewer cells than the printed one, or as many with a smaller sum.
+- A command exits with 0 only if its output was written.
+
+**Checked on every run,** with a proof that the check can't be skipped, and means this much:
+- Every count from 1 to just below the threshold is flagged, and every flagged cell is hidden.
+- For each, two tables fit all that's printed, and differ there by at least the required range. The
+  audit builds both and adds them up.
+- A table is refused as unsafe only if no choice of hidden cells could protect it.
+
+If Python misses a count, the run exits with 3. A wrong table from the audit, or a needless refusal,
+is a panic (exit code 101). Either way, no table is printed.
 
 **Only tested:**
-- Python flags the right cells, and finds its rectangles.
-- The audit's ranges are the widest possible, and every count inside one is possible too. That's
-  compared with trying every way to fill in small tables.
-- Both methods are audited, and a result that's safe passes.
+- A valid table is accepted, and its run ends without a panic.
+- Python flags nothing but the small counts, and finds the cheapest rectangles.
+- The audit's ranges are the widest possible, so that a result that's safe passes, and every count
+  inside one is possible too. That's compared with trying every way to fill in small tables.
 - The cycles protect a table whenever any choice of cells could, and each extra blank is needed.
-- Reading the options, reading and writing CSV, the reports and `invent`.
+- Parsing the options, their defaults, the other exit codes, the summary, what `audit` prints, and
+  `invent`.
+
+The proofs rely on the claims of Stet's own libraries, such as its CSV reader and writer. They assume
+nothing about Python's answers, or that the flow library finds the right flows.
