@@ -2,7 +2,7 @@
 import cli
 import io
 import system
-import ./audit { choose }
+import ./audit { cannot_be_safe, choose }
 import ./grid { max_count }
 import ./invent { invented_table, max_cells }
 import ./old_module { PythonFailed }
@@ -49,6 +49,15 @@ claim before io.write_stdout(output) {
   }
 }
 
+// `release` refuses a table as unsafe only if no choice of hidden cells could protect it.
+claim before io.report(exit_code, _) {
+  if exit_code == 1 {
+    any cli.read<Command>(_, _, _, _, _) returned command {
+      if command is :release(options) { is_needed_refusal(options) }
+    }
+  }
+}
+
 spec fn is_safe_release(output: [u8], options: Options) -> Bool {
   any Comparison.of(sheet, threshold, range) returned comparison {
     was_read(options.file, sheet.fields)
@@ -57,6 +66,15 @@ spec fn is_safe_release(output: [u8], options: Options) -> Bool {
       and comparison.safe_table() is some(shown)
       and is_csv_of(output, shown)
       and protects(sheet.fields, shown, options.threshold, options.range)
+  }
+}
+
+spec fn is_needed_refusal(options: Options) -> Bool {
+  any Comparison.of(sheet, threshold, range) returned comparison {
+    was_read(options.file, sheet.fields)
+      and threshold == options.threshold
+      and range == options.range
+      and cannot_be_safe(sheet.grid, comparison.requirement)
   }
 }
 
@@ -115,6 +133,9 @@ fn complain(exit_code: u8, message: Str) -> u8 {
 fn main() -> u8 {
   // A command reports success only if its output was written.
   claim if result == 0 { io.write_stdout returned _ or cli.read failed _ }
+
+  // Exit code 1 is only for a refusal, which the claim on `io.report` covers.
+  claim if result == 1 { io.report(code: 1) called or cli.read failed _ }
 
   command = cli.read<Command>("withhold") catch e { return cli.report(e) }
   run(command) catch failure {
