@@ -6,9 +6,9 @@ import os
 import subprocess
 
 
-def run(arguments, text=None, exit_code=0):
+def run(arguments, text=None, exit_code=0, seconds=None):
     command = [os.environ["PROGRAM"], *arguments.split()]
-    outcome = subprocess.run(command, input=text, stdout=subprocess.PIPE, text=True)
+    outcome = subprocess.run(command, input=text, stdout=subprocess.PIPE, text=True, timeout=seconds)
     assert outcome.returncode == exit_code, f"{arguments} exited with {outcome.returncode}"
     return outcome.stdout
 
@@ -76,7 +76,7 @@ def check_refused(rows, columns, required_range, threshold):
     )
 
     options = f"--range {required_range} --threshold {threshold}"
-    assert run(f"release {options}", table, exit_code=1) == ""
+    assert run(f"release {options}", table, exit_code=1, seconds=30) == ""
 
 
 check(rows=67, columns=20, required_range=20)
@@ -84,3 +84,4 @@ check(rows=100, columns=100, required_range=5)
 check(rows=600, columns=20, required_range=5)
 check(rows=30, columns=30, required_range=150, threshold=20)
 check_refused(rows=30, columns=12, required_range=150, threshold=20)
+check_refused(rows=2400, columns=20, required_range=1000, threshold=6)
