@@ -28,6 +28,13 @@ pub fn is_exposed_by_totals(grid: Grid, requirement: Requirement) -> Bool {
   requirement.sensitive.any(place => widest_range(grid, place) < requirement.range)
 }
 
+// Whether each small count would have its range if only the totals were published.
+pub spec fn totals_leave_room(grid: Grid, threshold: Count, range: Count) -> Bool {
+  every place: Place {
+    if grid.has(place) and 1 <= grid.at(place) < threshold { widest_range(grid, place) >= range }
+  }
+}
+
 pub type Audit {
   pub readonly method: Method,
   pub readonly hidden: Set<Place>,

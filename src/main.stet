@@ -2,7 +2,7 @@
 import cli
 import io
 import system
-import ./audit { cannot_be_safe, choose }
+import ./audit { cannot_be_safe, choose, totals_leave_room }
 import ./grid { max_count }
 import ./invent { invented_table, max_cells }
 import ./old_module { PythonFailed }
@@ -91,6 +91,11 @@ fn print_release(options: Options) {
   claim never uses Stdout except [io.write_stdout]
   claim before io.write_stdout(output) {
     any Comparison.safe_table(_) returned some(fields) { output == to_csv(fields).bytes }
+  }
+
+  // The methods can take minutes, so they aren't run if the totals rule out every result.
+  claim before Comparison.of(sheet, _, _) {
+    totals_leave_room(sheet.grid, options.threshold, options.range)
   }
 
   comparison = compare(options)
