@@ -35,4 +35,6 @@ SPEC.md is a brief, so these were decided without the owner.
 - Counts and totals are digits, with spaces allowed around them, up to 4,294,967,295. That's the most
   that the flow library carries. `invent` makes at most 10,000,000 cells, so that its totals fit.
 - Input is UTF-8. Output has LF line endings, no byte-order mark, and quotes only where they're needed.
-- `audit` exits as `release` would, but prints its list even if neither method passes.
+- If the totals alone leave a small count too little range, neither method could pass. `release` then
+  names the first such cell in place of its summary, and exits with 1 without asking Python anything.
+- `audit` always runs both methods. If neither passes it exits with 1, but still prints its list.

@@ -36,6 +36,8 @@ the hidden cells, and `audit` prints their true counts.
 - `--threshold 6`, the default, makes the counts from 1 to 5 sensitive.
 - `--range 5`, the default, keeps a sensitive cell's lowest and highest possible counts at least 5
   apart.
+- If a small count's totals are so tight that nothing could protect it, `release` names the cell and
+  stops before it tries either method. `audit` lists all such cells.
 - The exit code is 1 if no table is safe, 2 for a bad table or option, and 3 if Python or the output
   failed. It's also 2 if Python can't start at all, as when tmp/main.foreign is missing.
 

@@ -35,6 +35,37 @@ pub spec fn totals_leave_room(grid: Grid, threshold: Count, range: Count) -> Boo
   }
 }
 
+// Whether there's a small count that no choice of hidden cells could give its range.
+pub spec fn has_unprotectable_count(grid: Grid, threshold: Count, range: Count) -> Bool {
+  any place: Place {
+    grid.has(place) and 1 <= grid.at(place) < threshold and every hidden: Set<Place> {
+      every found: Range {
+        if found.place == place and is_reached(grid, hidden, found) {
+          found.high - found.low < range
+        }
+      }
+    }
+  }
+}
+
+// Finds the first small count that the totals alone leave too little range.
+pub fn exposed_small_count(grid: Grid, threshold: Count, range: Count) -> Place? {
+  claim if result is none {
+    totals_leave_room(grid, threshold, range)
+  } else {
+    has_unprotectable_count(grid, threshold, range)
+  }
+
+  for row, counts in grid.counts {
+    for column, count in counts {
+      place = Place { row, column }
+      if 0 < count < threshold and widest_range(grid, place) < range { return place }
+    }
+  }
+
+  none
+}
+
 pub type Audit {
   pub readonly method: Method,
   pub readonly hidden: Set<Place>,

@@ -2,7 +2,9 @@
 import cli
 import io
 import system
-import ./audit { cannot_be_safe, choose, totals_leave_room }
+import ./audit {
+  cannot_be_safe, choose, exposed_small_count, has_unprotectable_count, totals_leave_room,
+}
 import ./grid { max_count }
 import ./invent { invented_table, max_cells }
 import ./old_module { PythonFailed }
@@ -36,6 +38,7 @@ Options is cli.Cli { file as "TABLE" }
 Invention is cli.Cli
 
 data NoSafeTable {}
+data ExposedByTotals { row: Text, column: Text }
 
 // A run prints once at most, and in no other way.
 claim never uses Stdout except [io.write_stdout, cli.read, cli.report]
@@ -53,7 +56,9 @@ claim before io.write_stdout(output) {
 claim before io.report(exit_code, _) {
   if exit_code == 1 {
     any cli.read<Command>(_, _, _, _, _) returned command {
-      if command is :release(options) { is_needed_refusal(options) }
+      if command is :release(options) {
+        cannot_protect_counts(options) or cannot_protect_flags(options)
+      }
     }
   }
 }
@@ -69,7 +74,15 @@ spec fn is_safe_release(output: [u8], options: Options) -> Bool {
   }
 }
 
-spec fn is_needed_refusal(options: Options) -> Bool {
+spec fn cannot_protect_counts(options: Options) -> Bool {
+  any Sheet.parse(_) returned sheet {
+    was_read(options.file, sheet.fields)
+      and has_unprotectable_count(sheet.grid, options.threshold, options.range)
+  }
+}
+
+// Python may flag more than the small counts.
+spec fn cannot_protect_flags(options: Options) -> Bool {
   any Comparison.of(sheet, threshold, range) returned comparison {
     was_read(options.file, sheet.fields)
       and threshold == options.threshold
@@ -94,30 +107,36 @@ fn print_release(options: Options) {
   }
 
   // The methods can take minutes, so they aren't run if the totals rule out every result.
-  claim before Comparison.of(sheet, _, _) {
-    totals_leave_room(sheet.grid, options.threshold, options.range)
+  claim before Comparison.of(searched, _, _) {
+    totals_leave_room(searched.grid, options.threshold, options.range)
   }
 
-  comparison = compare(options)
+  sheet = read_sheet(options.file)
+  if exposed_small_count(sheet.grid, options.threshold, options.range) is some(place) {
+    (row, column) = sheet.labels(place)
+    fail ExposedByTotals { row, column }
+  }
+
+  comparison = Comparison.of(sheet, options.threshold, options.range)
   io.print_error(report.summary(comparison))
   fields = comparison.safe_table() else fail NoSafeTable {}
   io.write_stdout(to_csv(fields))
 }
 
 fn print_audit(options: Options) {
-  comparison = compare(options)
+  comparison = Comparison.of(read_sheet(options.file), options.threshold, options.range)
   io.print_error(report.summary(comparison))
   io.write_stdout(report.cell_ranges(comparison))
   if choose(comparison.audits) is none { fail NoSafeTable {} }
 }
 
-fn compare(options: Options) -> Comparison {
-  bytes = io.reader_or_stdin(options.file?.path()).read_all() catch e {
+fn read_sheet(file: cli.File?) -> Sheet {
+  bytes = io.reader_or_stdin(file?.path()).read_all() catch e {
     fail InvalidTable { reason: "{e}" }
   }
 
   text = bytes.utf8() else fail InvalidTable { reason: "the table isn't UTF-8 text" }
-  Comparison.of(Sheet.parse(text), options.threshold, options.range)
+  Sheet.parse(text)
 }
 
 fn run(command: Command) {
@@ -146,6 +165,10 @@ fn main() -> u8 {
   run(command) catch failure {
     return match failure {
       NoSafeTable(_) => complain(1, "neither method passed the audit, so no table can be released")
+      ExposedByTotals(e) => {
+        cell = "row \"{e.row}\", column \"{e.column}\""
+        complain(1, "the totals alone leave {cell} too little range, so no table can be released")
+      }
       InvalidTable(e) => complain(2, e.reason)
       PythonFailed(e) => complain(3, "the Python module failed: {e.reason}")
       io.Error(e) => complain(3, "the output is incomplete: {e}")

@@ -36,9 +36,26 @@ test "the example is released" with scenarios {
   })
 }
 
-test "no table is printed if neither method passes" with scenarios {
+// In the second case, only the last of the three small counts is in a row that's too small.
+test "a table that its totals rule out is refused, and the cell is named" with scenarios {
+  (input, range, cell) = each(
+    (commuters, 64, `row "Kaikōura", column "Bus"`),
+    (",a,b,T\nx,2,3,5\ny,20,30,50\nz,0,4,4\nT,22,37,59", 5, `row "z", column "b"`),
+  )
+
   with_tool(() => {
-    outcome = run_command("release commuters.csv --range 64")
+    expect run_command("release --range {range}", input: input) == CommandResult {
+      exit_code: 1,
+      stderr: "withhold: the totals alone leave {cell} too little range, so no table can be released\n",
+    }
+  })
+}
+
+// Python flags a count that isn't small, so only the audits find that it can't be protected.
+test "no table is printed if neither method passes" with scenarios {
+  OldModule.flag_sensitive.answer_next(marked(".x").keys())
+  with_tool(() => {
+    outcome = run_command("release commuters.csv --range 64 --threshold 1")
     expect outcome.exit_code == 1 and outcome.stdout == ""
     expect outcome.stderr.ends_with(
       "neither method passed the audit, so no table can be released\n"

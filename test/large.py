@@ -85,3 +85,7 @@ check(rows=600, columns=20, required_range=5)
 check(rows=30, columns=30, required_range=150, threshold=20)
 check_refused(rows=30, columns=12, required_range=150, threshold=20)
 check_refused(rows=2400, columns=20, required_range=1000, threshold=6)
+
+# Unlike `release`, `audit` runs both methods on a table that its totals rule out.
+table = run("invent --rows 30 --columns 12")
+assert ",exposed\n" in run("audit --range 150 --threshold 20", table, exit_code=1)
