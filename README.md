@@ -33,7 +33,9 @@ Those figures are invented. `invent` makes more tables, and `audit` lists every 
 the hidden cells, and `audit` prints their true counts.
 
 - A table is a CSV file of counts, with labels in its first row and column, and totals in its last.
-- `--threshold 6`, the default, makes the counts from 1 to 5 sensitive.
+  Leave out subtotals, and don't publish them elsewhere: the audit can't see what they give away.
+- `--threshold 6`, the default, makes the counts from 1 to 5 sensitive. Totals are always published,
+  however small.
 - `--range 5`, the default, keeps a sensitive cell's lowest and highest possible counts at least 5
   apart.
 - If a small count's totals are so tight that nothing could protect it, `release` names the cell and
@@ -42,28 +44,40 @@ the hidden cells, and `audit` prints their true counts.
   failed. It's also 2 if Python can't start at all, as when tmp/main.foreign is missing.
 
 On 200 invented 12 × 8 tables, the cycles hid 974 extra cells and the rectangles 1,808. The search
-is greedy, so it may not find the fewest. A 100 × 100 table takes under a second. A 2,400 × 20 table
-with 4,000 sensitive cells takes about 15 seconds, or minutes if the range is well above most counts.
+is greedy, so it may not find the fewest. The time grows with the square of the table's size, and
+with the number of sensitive cells. On four cores:
+
+| Table | Sensitive cells | Seconds |
+|-|-|-|
+| 600 × 20 | 800 | 1 |
+| 100 × 100 | 8,600 | 19 |
+| 2,400 × 20 | 4,000 | 17 |
+| 2,400 × 20 | 16,000 | 83 |
+| 1,000 × 1,000 | 1,000 | 60 |
+
+A range that's well above most counts is slower still, and can take minutes.
 
 ## How far to trust it
 "Possible" means possible to a reader who has just the released table, and knows that no count is
-negative. NOTES.md says what that leaves out.
+negative. **A reader who knows more can sometimes recover a count exactly,** such as one who has this
+program, or knows that a hidden cell has to be 0. NOTES.md has examples.
 
 **Proved,** from the parsed options and the bytes that `release` reads to the bytes that it prints.
 The claim is in src/main.stet, and src/rules.stet says what it means for a reader.
 - The output is one CSV table. Every label, total and published cell is exactly the input's text,
   and every other cell is an S.
 - The audits are of the numbers that the input spells, under the given `--threshold` and `--range`.
-- Both methods' cells are audited, against every cell that Python flagged.
+- Before a table is printed, both methods' cells are audited against every cell that Python flagged.
 - Only a result that passed is printed. No table is printed if neither passed, or if Python failed.
 - No result that passed hides fewer cells than the printed one, or as many with a smaller sum.
 - A command exits with 0 only if its output was written.
 
 **Checked on every run,** with a proof that the check can't be skipped, and means this much:
-- Every count from 1 to just below the threshold is flagged, and every flagged cell is hidden.
+- Every count from 1 to just below the threshold, apart from the totals, is flagged, and every
+  flagged cell is hidden.
 - For each, two tables fit all that's printed, and differ there by at least the required range. The
   audit builds both and adds them up.
-- A table is refused as unsafe only if no choice of hidden cells could protect it.
+- `release` refuses a table as unsafe only if no choice of hidden cells could protect it.
 
 If Python misses a count, the run exits with 3. A wrong table from the audit, or a needless refusal,
 is a panic (exit code 101). Either way, no table is printed.
@@ -74,8 +88,8 @@ is a panic (exit code 101). Either way, no table is printed.
 - The audit's ranges are the widest possible, so that a result that's safe passes, and every count
   inside one is possible too. That's compared with trying every way to fill in small tables.
 - The cycles protect a table whenever any choice of cells could, and each extra blank is needed.
-- Parsing the options, their defaults, the other exit codes, the summary, what `audit` prints, and
-  `invent`.
+- Parsing the options, their defaults, the other exit codes, the summary, which cell a refusal names,
+  what `audit` prints, and `invent`.
 
 The proofs rely on the claims of Stet's own libraries, such as its CSV reader and writer. They assume
 nothing about Python's answers, or that the flow library finds the right flows.
