@@ -16,7 +16,6 @@ None. README.md gives the limits that the owner has accepted.
 ## Other rules
 - A sensitive cell is protected only if its lowest and highest possible counts are at least `--range`
   apart, and the highest is at least `--threshold`. `audit` calls any other `exposed`.
-- Zeros aren't sensitive, but may be hidden as extra cells.
 - Sensitive and extra cells get the same mark, S. Extra cells need no range of their own, and needn't
   reach the threshold.
 - If both methods hide as many cells with the same sum, the cycles are released.
@@ -24,7 +23,7 @@ None. README.md gives the limits that the owner has accepted.
   there's none it takes the cheapest. It doesn't try to reach the threshold, so the audit may fail
   either.
 - If Python fails, nothing is released, even if the cycles would have passed. Leaving a small count
-  unflagged is such a failure. Any other cell that it flags is protected too.
+  unflagged is such a failure.
 - A table is refused unless its totals add up.
 - Counts and totals are digits, with spaces allowed around them, up to 4,294,967,295. That's the most
   that the flow library carries. `invent` makes at most 10,000,000 cells, so that its totals fit.

@@ -33,11 +33,12 @@ Those figures are invented. `invent` makes more tables, and `audit` lists every 
 the hidden cells, and `audit` prints their true counts.
 
 - A table is a CSV file of counts, with labels in its first row and column, and totals in its last.
-  Leave out subtotals, and don't publish them elsewhere: the audit can't see what they give away.
 - `--threshold 6`, the default, makes the counts from 1 to 5 sensitive. Totals are always published,
   however small.
 - `--range 5`, the default, keeps a sensitive cell's lowest and highest possible counts at least 5
   apart.
+- Any other cell that the old module flags is protected too.
+- Hiding less means fewer cells, and then a smaller sum of hidden counts.
 - If a small count's totals are so tight that nothing could protect it, `release` names the cell and
   stops before it tries either method. `audit` lists all such cells.
 - The exit code is 1 if no table is safe, 2 for a bad table or option, and 3 if Python or the output
@@ -57,11 +58,24 @@ with the number of sensitive cells. On four cores:
 
 A range that's well above most counts is slower still, and can take minutes.
 
-## How far to trust it
-"Possible" means possible to a reader who has just the released table, and knows that no count is
-negative. **A reader who knows more can sometimes recover a count exactly,** such as one who has this
-program, or knows that a hidden cell has to be 0. NOTES.md has examples.
+## Before you publish
+"Possible" means possible to a reader who has just the one released table, and knows that no count is
+negative. **A reader who knows more can sometimes recover a count exactly.** The program does nothing
+about these limits, so check them yourself.
+- **A reader who has this program** can run it on each table that fits, and keep those that give the
+  same release. That often beats the required range, and can give an exact count. No blank is chosen
+  at random, or added, to stop them.
+- **A second table of the same people** can fill in this one's blanks. So can the same table released
+  with other options. Each release is audited by itself.
+- **Zeros may be hidden,** and often are, though a reader may know some of them. If "Under 15, Drive"
+  is hidden to protect a 2, anyone who knows that children don't drive gets the 2 by subtraction.
+- **Subtotals aren't recognized.** Leave them out, and don't publish them elsewhere. A table whose
+  totals count them again is accepted, and `x,S,50,52,S,113` gives away a 2 if 52 is a subtotal.
+- **Totals are always published.** If a total is itself confidential, don't release the table.
+- **Tables have to hold counts.** A sum of dollars can give away one large contributor, and nothing
+  here looks for that.
 
+## How far to trust it
 **Proved,** from the parsed options and the bytes that `release` reads to the bytes that it prints.
 The claim is in src/main.stet, and src/rules.stet says what it means for a reader.
 - The output is one CSV table. Every label, total and published cell is exactly the input's text,
