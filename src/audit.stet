@@ -1,6 +1,6 @@
 // Judges each method's hidden cells, and chooses between the methods.
 import ./grid { Count, Grid, Place }
-import ./ranges { Range, is_reached, possible_ranges, widest_range }
+import ./ranges { Exposure, Range, is_reached, possible_ranges, widest_range }
 
 pub type Method = cycles | rectangles
 
@@ -25,31 +25,37 @@ pub spec fn cannot_be_safe(grid: Grid, requirement: Requirement) -> Bool {
 pub fn is_exposed_by_totals(grid: Grid, requirement: Requirement) -> Bool {
   claim if result { cannot_be_safe(grid, requirement) }
 
-  requirement.sensitive.any(place => widest_range(grid, place) < requirement.range)
+  requirement.sensitive.any(place => {
+    widest = widest_range(grid, place)
+    widest.high - widest.low < requirement.range
+  })
 }
 
-// Whether each small count would have its range if only the totals were published.
+// Whether each small count would be protected if only the totals were published.
 pub spec fn totals_leave_room(grid: Grid, threshold: Count, range: Count) -> Bool {
   every place: Place {
-    if grid.has(place) and 1 <= grid.at(place) < threshold { widest_range(grid, place) >= range }
+    if grid.has(place) and 1 <= grid.at(place) < threshold {
+      widest = widest_range(grid, place)
+      widest.high - widest.low >= range and widest.high >= threshold
+    }
   }
 }
 
-// Whether there's a small count that no choice of hidden cells could give its range.
+// Whether there's a small count that no choice of hidden cells could protect.
 pub spec fn has_unprotectable_count(grid: Grid, threshold: Count, range: Count) -> Bool {
   any place: Place {
     grid.has(place) and 1 <= grid.at(place) < threshold and every hidden: Set<Place> {
       every found: Range {
         if found.place == place and is_reached(grid, hidden, found) {
-          found.high - found.low < range
+          found.high - found.low < range or found.high < threshold
         }
       }
     }
   }
 }
 
-// Finds the first small count that the totals alone leave too little range.
-pub fn exposed_small_count(grid: Grid, threshold: Count, range: Count) -> Place? {
+// Finds the first small count that the totals alone expose, and says how they do.
+pub fn exposed_small_count(grid: Grid, threshold: Count, range: Count) -> (Place, Exposure)? {
   claim if result is none {
     totals_leave_room(grid, threshold, range)
   } else {
@@ -59,7 +65,10 @@ pub fn exposed_small_count(grid: Grid, threshold: Count, range: Count) -> Place?
   for row, counts in grid.counts {
     for column, count in counts {
       place = Place { row, column }
-      if 0 < count < threshold and widest_range(grid, place) < range { return place }
+      if 0 < count < threshold
+          and widest_range(grid, place).exposure(threshold, range) is some(exposure) {
+        return (place, exposure)
+      }
     }
   }
 

@@ -8,7 +8,11 @@ import ./ranges { widest_range }
 // Returns all the cells to hide, including the sensitive ones.
 pub fn cycles(grid: Grid, sensitive: Set<Place>, required_range: Count) -> Set<Place> {
   var plan = Plan(grid, sensitive, required_range)
-  protectable = sensitive.keys().filter(place => widest_range(grid, place) >= required_range)
+  protectable = sensitive.keys().filter(place => {
+    widest = widest_range(grid, place)
+    widest.high - widest.low >= required_range
+  })
+
   for place in protectable { plan.protect(place) }
   plan.publish_unneeded(plan.hidden.difference(sensitive).keys(), protectable)
   plan.hidden

@@ -8,6 +8,7 @@ import ./audit {
 import ./grid { max_count }
 import ./invent { invented_table, max_cells }
 import ./old_module { PythonFailed }
+import ./ranges { Exposure }
 import ./release { Comparison }
 import ./report
 import ./rules { protects }
@@ -38,7 +39,7 @@ Options is cli.Cli { file as "TABLE" }
 Invention is cli.Cli
 
 data NoSafeTable {}
-data ExposedByTotals { row: Text, column: Text }
+data ExposedByTotals { row: Text, column: Text, exposure: Exposure }
 
 // A run prints once at most, and in no other way.
 claim never uses Stdout except [io.write_stdout, cli.read, cli.report]
@@ -112,9 +113,9 @@ fn print_release(options: Options) {
   }
 
   sheet = read_sheet(options.file)
-  if exposed_small_count(sheet.grid, options.threshold, options.range) is some(place) {
+  if exposed_small_count(sheet.grid, options.threshold, options.range) is some((place, exposure)) {
     (row, column) = sheet.labels(place)
-    fail ExposedByTotals { row, column }
+    fail ExposedByTotals { row, column, exposure }
   }
 
   comparison = Comparison.of(sheet, options.threshold, options.range)
@@ -167,7 +168,12 @@ fn main() -> u8 {
       NoSafeTable(_) => complain(1, "neither method passed the audit, so no table can be released")
       ExposedByTotals(e) => {
         cell = "row \"{e.row}\", column \"{e.column}\""
-        complain(1, "the totals alone leave {cell} too little range, so no table can be released")
+        harm = match e.exposure {
+          :too_narrow => "leave {cell} too little range"
+          :below_threshold => "show that {cell} is below the threshold"
+        }
+
+        complain(1, "the totals alone {harm}, so no table can be released")
       }
       InvalidTable(e) => complain(2, e.reason)
       PythonFailed(e) => complain(3, "the Python module failed: {e.reason}")

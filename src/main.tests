@@ -38,16 +38,60 @@ test "the example is released" with scenarios {
 
 // In the second case, only the last of the three small counts is in a row that's too small.
 test "a table that its totals rule out is refused, and the cell is named" with scenarios {
-  (input, range, cell) = each(
-    (commuters, 64, `row "Kaikōura", column "Bus"`),
-    (",a,b,T\nx,2,3,5\ny,20,30,50\nz,0,4,4\nT,22,37,59", 5, `row "z", column "b"`),
+  (input, options, cell) = each(
+    (commuters, "--range 64", `row "Kaikōura", column "Bus"`),
+    (",a,b,T\nx,2,3,5\ny,20,30,50\nz,0,4,4\nT,22,37,59", "--threshold 5", `row "z", column "b"`),
   )
 
   with_tool(() => {
-    expect run_command("release --range {range}", input: input) == CommandResult {
+    expect run_command("release {options}", input: input) == CommandResult {
       exit_code: 1,
       stderr: "withhold: the totals alone leave {cell} too little range, so no table can be released\n",
     }
+  })
+}
+
+// In the last two cases, a later cell has too little range.
+test "a table with a small total is refused, and the first cell is named" with scenarios {
+  (input, command, cell) = each(
+    (
+      "Area,Bus,Bicycle,Total\nHaast,2,3,5\nHokitika,20,30,50\nTotal,22,33,55\n",
+      "release",
+      `row "Haast", column "Bus"`,
+    ),
+    (
+      "Area,Bus,Bicycle,Total\nHaast,20,3,23\nHokitika,30,4,34\nTotal,50,7,57\n",
+      "release --threshold 10",
+      `row "Haast", column "Bicycle"`,
+    ),
+    (",a,b,T\nx,0,1,1\ny,20,30,50\nT,20,31,51", "release --range 1", `row "x", column "b"`),
+    (
+      "Area,Bus,Bicycle,Walk,Total\nHaast,20,2,30,52\nHokitika,25,3,35,63\n"
+        + "Greymouth,1,0,2,3\nTotal,46,5,67,118\n",
+      "release",
+      `row "Haast", column "Bicycle"`,
+    ),
+    (",a,b,T\nx,2,3,5\ny,20,30,50\nz,0,4,4\nT,22,37,59", "release", `row "x", column "a"`),
+  )
+
+  with_tool(() => {
+    expect run_command(command, input: input) == CommandResult {
+      exit_code: 1,
+      stderr: "withhold: the totals alone show that {cell} is below the threshold, "
+        + "so no table can be released\n",
+    }
+  })
+
+  expect OldModule.flag_sensitive never called
+}
+
+test "a total of 0, or one that equals the threshold, is no obstacle" with scenarios {
+  top = "Area,Bus,Bicycle,Total\nHaast,0,0,0"
+  totals = "Total,22,34,56\n"
+  with_tool(() => {
+    outcome = run_command("release", input: "{top}\nHokitika,2,4,6\nGreymouth,20,30,50\n{totals}")
+    expect outcome.exit_code == 0
+    expect outcome.stdout == "{top}\nHokitika,S,S,6\nGreymouth,S,S,50\n{totals}"
   })
 }
 
@@ -220,7 +264,8 @@ test "a reader who tries every table can't narrow a sensitive cell" (seed: u32) 
       expect survives_trial(grid, hidden, sensitive, range)
     } else {
       expect outcome.exit_code == 1 and outcome.stdout == ""
-      expect not survives_trial(grid, Set.of(places(grid)), sensitive, range)
+      expect (grid.row_totals + grid.column_totals).any(total => 0 < total < threshold)
+        or not survives_trial(grid, Set.of(places(grid)), sensitive, range)
     }
   })
 }

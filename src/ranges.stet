@@ -26,17 +26,25 @@ pub spec fn could_be(grid: Grid, hidden: Set<Place>, place: Place, count: Int) -
 // The lowest and the highest count that a hidden cell could hold.
 pub data Range { place: Place, low: Count, high: Count }
 
+// Why a range doesn't protect a sensitive cell.
+pub type Exposure = too_narrow | below_threshold
+
+pub fn Range.exposure(self, threshold: Count, required_range: Count) -> Exposure? {
+  if @high - @low < required_range { return :too_narrow }
+  if @high < threshold { :below_threshold } else { none }
+}
+
 pub spec fn is_reached(grid: Grid, hidden: Set<Place>, range: Range) -> Bool {
   could_be(grid, hidden, range.place, range.low) and could_be(grid, hidden, range.place, range.high)
 }
 
 // The range that a cell would have if only the totals were published.
-pub fn widest_range(grid: Grid, place: Place) -> Int {
+pub fn widest_range(grid: Grid, place: Place) -> Range {
   // No choice of hidden cells gives it more.
   claim every hidden: Set<Place> {
     every range: Range {
       if range.place == place and is_reached(grid, hidden, range) {
-        range.high - range.low <= result
+        result.low <= range.low and range.high <= result.high
       }
     }
   }
@@ -53,7 +61,7 @@ pub fn widest_range(grid: Grid, place: Place) -> Int {
     }
   }
 
-  highest - lowest
+  Range { place, low: lowest, high: highest }
 }
 
 // Returns each hidden cell's range, in reading order.

@@ -57,6 +57,6 @@ test "the widest range is the one that hiding every cell gives" (seed: u32) {
   var rng = random.new(seed)
   grid = random_grid(edit rng, max_side: 4, largest: each(2, 250_000_000))
   for range in possible_ranges(grid, Set.of(places(grid))) {
-    expect widest_range(grid, range.place) == range.high - range.low
+    expect widest_range(grid, range.place) == range
   }
 }
