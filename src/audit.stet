@@ -4,8 +4,13 @@ import ./ranges { Exposure, Range, is_reached, possible_ranges, widest_range }
 
 pub type Method = cycles | rectangles
 
-// Each sensitive cell's lowest and highest possible counts have to be at least `range` apart.
-pub data Requirement { sensitive: Set<Place>, range: Count }
+// Each sensitive cell's lowest and highest possible counts have to be at least `range` apart, and
+// the highest has to be at least `threshold`.
+pub data Requirement { sensitive: Set<Place>, threshold: Count, range: Count }
+
+pub fn Requirement.is_met_by(self, range: Range) -> Bool {
+  range.exposure(@threshold, @range) is none
+}
 
 pub spec fn is_safe(grid: Grid, requirement: Requirement, hidden: Set<Place>) -> Bool {
   every place in requirement.sensitive {
@@ -13,6 +18,7 @@ pub spec fn is_safe(grid: Grid, requirement: Requirement, hidden: Set<Place>) ->
       range.place == place
         and is_reached(grid, hidden, range)
         and range.high - range.low >= requirement.range
+        and range.high >= requirement.threshold
     }
   }
 }
@@ -21,14 +27,11 @@ pub spec fn cannot_be_safe(grid: Grid, requirement: Requirement) -> Bool {
   every hidden: Set<Place> { not is_safe(grid, requirement, hidden) }
 }
 
-// Whether the totals alone leave a sensitive cell too little range.
+// Whether the totals alone expose a sensitive cell.
 pub fn is_exposed_by_totals(grid: Grid, requirement: Requirement) -> Bool {
   claim if result { cannot_be_safe(grid, requirement) }
 
-  requirement.sensitive.any(place => {
-    widest = widest_range(grid, place)
-    widest.high - widest.low < requirement.range
-  })
+  requirement.sensitive.any(place => not requirement.is_met_by(widest_range(grid, place)))
 }
 
 // Whether each small count would be protected if only the totals were published.
@@ -80,7 +83,8 @@ pub type Audit {
   pub readonly hidden: Set<Place>,
   pub readonly hidden_sum: Int,
   pub readonly ranges: List<Range>,
-  pub readonly exposed: Set<Place>,  // sensitive cells that are published, or have too little range
+  // sensitive cells that are published, or whose range falls short
+  pub readonly exposed: Set<Place>,
 }
 
 pub fn Audit.of(grid: Grid, requirement: Requirement, method: Method, hidden: Set<Place>) -> Audit {
@@ -88,19 +92,20 @@ pub fn Audit.of(grid: Grid, requirement: Requirement, method: Method, hidden: Se
   claim result.hidden_sum == hidden.keys().sum(place => grid.at(place))
   claim if result.passed() { is_safe(grid, requirement, hidden) }
 
-  // It fails only for a sensitive cell that's published, or whose range was found to be too narrow.
+  // It fails only for a sensitive cell that's published, or whose range was found to fall short.
   claim every place in result.exposed {
     requirement.sensitive.has(place)
       and if hidden.has(place) {
         any range in result.ranges {
-          range.place == place and range.high - range.low < requirement.range
+          range.place == place
+            and (range.high - range.low < requirement.range or range.high < requirement.threshold)
         }
       }
   }
 
   ranges = possible_ranges(grid, hidden)
-  wide = ranges.filter(range => range.high - range.low >= requirement.range)
-  exposed = requirement.sensitive.difference(Set.of(wide.map(range => range.place)))
+  enough = ranges.filter(range => requirement.is_met_by(range))
+  exposed = requirement.sensitive.difference(Set.of(enough.map(range => range.place)))
   hidden_sum = hidden.keys().sum(place => grid.at(place))
   Audit { method, hidden, hidden_sum, ranges, exposed }
 }

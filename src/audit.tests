@@ -1,9 +1,14 @@
 import ./samples { marked }
 
 // Only the 2 at the top left is sensitive.
-fn audit_of(picture: Str, range: Count = 5, method: Method = :cycles) -> Audit {
+fn audit_of(
+  picture: Str,
+  threshold: Count = 6,
+  range: Count = 5,
+  method: Method = :cycles,
+) -> Audit {
   grid = Grid.of([[2, 50, 7], [60, 70, 80], [8, 90, 9]])
-  Audit.of(grid, Requirement { sensitive: marked("x"), range }, method, marked(picture))
+  Audit.of(grid, Requirement { sensitive: marked("x"), threshold, range }, method, marked(picture))
 }
 
 fn winner(cycles: Str, rectangles: Str) -> Method? {
@@ -14,6 +19,12 @@ fn winner(cycles: Str, rectangles: Str) -> Method? {
 test "exactly the required range is enough" {
   expect audit_of("x.x ... x.x", range: 9).passed()
   expect audit_of("x.x ... x.x", range: 10).exposed == marked("x")
+}
+
+test "a highest count of exactly the threshold is enough, whatever the range" {
+  range = Count(each(1, 5, 9))
+  expect audit_of("x.x ... x.x", threshold: 9, range: range).passed()
+  expect audit_of("x.x ... x.x", threshold: 10, range: range).exposed == marked("x")
 }
 
 test "a published sensitive cell fails" { expect audit_of("... .xx .xx").exposed == marked("x") }

@@ -1,40 +1,47 @@
 // The new method: protect each sensitive cell with cheap cycles that reuse the blanks so far. This
 // only proposes cells to hide, and the audit decides whether they're enough.
+import ./audit { Requirement }
 import ./blanks { Blanks, Direction, Shift }
 import ./cheapest_cycle { Goal }
-import ./grid { Count, Grid, Place }
+import ./grid { Grid, Place }
 import ./ranges { widest_range }
 
 // Returns all the cells to hide, including the sensitive ones.
-pub fn cycles(grid: Grid, sensitive: Set<Place>, required_range: Count) -> Set<Place> {
-  var plan = Plan(grid, sensitive, required_range)
-  protectable = sensitive.keys().filter(place => {
-    widest = widest_range(grid, place)
-    widest.high - widest.low >= required_range
-  })
-
+pub fn cycles(grid: Grid, requirement: Requirement) -> Set<Place> {
+  sensitive = requirement.sensitive
+  var plan = Plan(grid, sensitive, requirement)
+  protectable = sensitive.keys().filter(place => requirement.is_met_by(widest_range(grid, place)))
   for place in protectable { plan.protect(place) }
   plan.publish_unneeded(plan.hidden.difference(sensitive).keys(), protectable)
   plan.hidden
 }
 
-type Plan { grid: read Grid, hidden: Set<Place>, blanks: Blanks, required_range: Count }
+type Plan { grid: read Grid, hidden: Set<Place>, blanks: Blanks, requirement: read Requirement }
 
-fn Plan.new(grid: Grid, take hidden: Set<Place>, required_range: Count) -> Plan {
-  Plan { grid, blanks: Blanks(grid, hidden), hidden, required_range }
+fn Plan.new(grid: Grid, take hidden: Set<Place>, requirement: Requirement) -> Plan {
+  Plan { grid, blanks: Blanks(grid, hidden), hidden, requirement }
 }
 
-// A cell's moves toward its required range, and how much of that range they leave uncovered.
-data Spread { down: Shift, up: Shift, shortfall: Int }
+// A cell's moves toward being protected.
+data Spread {
+  down: Shift,
+  up: Shift,
+  shortfall: Int,       // how much further it has to move
+  down_shortfall: Int,  // how much of that may be downward
+}
 
+// A cell has to rise to the threshold. The rest of its range may lie in either direction.
 fn Plan.spread(self, place: Place) -> Spread {
-  down = @blanks.move(place, :down, limit: @required_range)
-  rest = @required_range - down[place].abs()
-  up = @blanks.move(place, :up, limit: rest)
-  Spread { shortfall: rest - up[place], down, up }
+  rise = max(@requirement.threshold - @grid.at(place), 0)
+  either_way = max(@requirement.range - rise, 0)
+  down = @blanks.move(place, :down, limit: either_way)
+  rest = either_way - down[place].abs()
+  up = @blanks.move(place, :up, limit: rise + rest)
+  shortfall = rise + rest - up[place]
+  Spread { down, up, shortfall, down_shortfall: min(shortfall, rest) }
 }
 
-// Adds cycles until the cell has its range, each time the one that hides least for what it gains.
+// Adds cycles until the cell is protected, each time the one that hides least for what it gains.
 fn Plan.protect(edit self, place: Place) {
   loop {
     spread = @spread(place)
@@ -50,7 +57,7 @@ fn Plan.protect(edit self, place: Place) {
 
 // How many cells, and then what sum, `cells` would hide for each unit of shortfall that they cover.
 fn Plan.cost_per_gain(self, place: Place, spread: Spread, cells: Set<Place>) -> (F64, F64) {
-  trial = Plan(@grid, @hidden.union(cells), @required_range)
+  trial = Plan(@grid, @hidden.union(cells), @requirement)
   gain = F64(spread.shortfall - trial.spread(place).shortfall)
   (F64(cells.size) / gain, F64(cells.keys().sum(cell => @grid.at(cell))) / gain)
 }
@@ -61,7 +68,7 @@ fn Plan.candidates(self, place: Place, spread: Spread) -> List<Set<Place>> {
   var found = List<Set<Place>>()
   for direction in Direction.all {
     shift = if direction is :up { spread.up } else { spread.down }
-    var amount = spread.shortfall
+    var amount = if direction is :up { spread.shortfall } else { spread.down_shortfall }
     while amount > 0 {
       goal = Goal { place, direction, amount, shift }
       if cheapest_cycle.cells_to_hide(@grid, @hidden, goal) is some(cells) {
@@ -80,13 +87,13 @@ fn Plan.candidates(self, place: Place, spread: Spread) -> List<Set<Place>> {
 fn Plan.publish_unneeded(edit self, extras: [Place], protected: [Place]) {
   var spreads = Map.of(protected, place => (place, @spread(place)))
   for extra in extras.sorted_by(cell => -@grid.at(cell)) {
-    trial = Plan(@grid, @hidden.difference(Set.of([extra])), @required_range)
+    trial = Plan(@grid, @hidden.difference(Set.of([extra])), @requirement)
     if trial.reroute(edit spreads, extra) { self = trial }
   }
 }
 
-// Finds new moves for the cells whose moves used `published`, and returns whether all of them kept
-// their range. Either way, each entry is still right for a plan that hides `published` as well.
+// Finds new moves for the cells whose moves used `published`, and returns whether all of them stay
+// protected. Either way, each entry is still right for a plan that hides `published` as well.
 fn Plan.reroute(self, edit spreads: Map<Place, Spread>, published: Place) -> Bool {
   for place, edit spread in spreads {
     if not spread.down.has(published) and not spread.up.has(published) { continue }

@@ -1,64 +1,89 @@
 import random
+import ./grid { Count }
 import ./ranges { possible_ranges }
 import ./samples { marked, places, random_grid }
 
+fn protecting(picture: Str, range: Count, threshold: Count = 6) -> Requirement {
+  Requirement { sensitive: marked(picture), threshold, range }
+}
+
 test "a lone cell gets the cheapest rectangle" {
   grid = Grid.of([[2, 50, 7], [60, 70, 80], [8, 90, 9]])
-  expect cycles(grid, marked("x"), 5) == marked("x.x ... x.x")
+  expect cycles(grid, protecting("x", range: 5)) == marked("x.x ... x.x")
 }
 
 test "one wide cycle is chosen over several narrow ones" {
   grid = Grid.of([[2, 50, 7], [60, 70, 80], [8, 90, 9]])
-  expect cycles(grid, marked("x"), 30) == marked("xx. xx. ...")
+  expect cycles(grid, protecting("x", range: 30)) == marked("xx. xx. ...")
 }
 
 test "two cells share a rectangle" {
   grid = Grid.of([[1, 40, 10], [40, 2, 10], [10, 10, 10]])
-  expect cycles(grid, marked("x. .x"), 5) == marked("xx. xx. ...")
+  expect cycles(grid, protecting("x. .x", range: 5)) == marked("xx. xx. ...")
 }
 
 // The first cell takes the 90 at the top right, which the second one's cycle makes unnecessary.
 test "four cells share a cycle of six" {
   grid = Grid.of([[1, 10, 90], [90, 2, 10], [5, 90, 3]])
-  expect cycles(grid, marked("x.. .x. x.x"), 5) == marked("xx. .xx x.x")
+  expect cycles(grid, protecting("x.. .x. x.x", range: 5)) == marked("xx. .xx x.x")
 }
 
 test "narrow cycles add up when none is wide enough" {
   grid = Grid.of([[1, 6, 6], [20, 20, 20]])
-  expect cycles(grid, marked("x"), 13) == marked("xxx xxx")
+  expect cycles(grid, protecting("x", range: 13)) == marked("xxx xxx")
+  expect cycles(grid, protecting("x", range: 1, threshold: 13)) == marked("xxx xxx")
+}
+
+// The zeros let the 5 fall to 0, but not rise.
+test "a cycle that's wide enough is passed over if it stays below the threshold" {
+  grid = Grid.of([[5, 0, 40], [0, 9, 60], [20, 70, 30]])
+  expect cycles(grid, protecting("x", range: 5, threshold: 5)) == marked("xx. xx. ...")
+  expect cycles(grid, protecting("x", range: each(1, 5))) == marked("x.x ... x.x")
 }
 
 test "nothing more is hidden for a cell that the totals give away" {
   grid = Grid.of([[1, 6, 6], [20, 20, 20]])
-  expect cycles(grid, marked("x"), 14) == marked("x")
+  expect cycles(grid, protecting("x", range: 14)) == marked("x")
+  expect cycles(grid, protecting("x", range: 5, threshold: 14)) == marked("x")
 }
 
-fn wide_cells(grid: Grid, hidden: Set<Place>, required_range: Count) -> Set<Place> {
-  wide = possible_ranges(grid, hidden).filter(range => range.high - range.low >= required_range)
-  Set.of(wide.map(range => range.place))
+fn protected_cells(grid: Grid, hidden: Set<Place>, requirement: Requirement) -> Set<Place> {
+  enough = possible_ranges(grid, hidden).filter(range => {
+    range.high - range.low >= requirement.range and range.high >= requirement.threshold
+  })
+
+  Set.of(enough.map(range => range.place)).intersection(requirement.sensitive)
 }
 
 test "a cell is protected whenever hiding the whole table would protect it" (seed: u32) {
   var rng = random.new(seed)
   scale = each(1, 9_000_000)
   grid = random_grid(edit rng, max_side: 6, largest: 12 * scale)
-  sensitive = Set.of(rng.sample(places(grid), rng.between(1, 8)))
-  required_range = Count(rng.between(1, 25 * scale))
-  hidden = cycles(grid, sensitive, required_range)
-  expect hidden.has_all(sensitive)
-  expect wide_cells(grid, hidden, required_range).intersection(sensitive)
-    == wide_cells(grid, Set.of(places(grid)), required_range).intersection(sensitive)
+  requirement = Requirement {
+    sensitive: Set.of(rng.sample(places(grid), rng.between(1, 8))),
+    range: Count(rng.between(1, 25 * scale)),
+    threshold: Count(rng.between(0, 25 * scale)),
+  }
+
+  hidden = cycles(grid, requirement)
+  expect hidden.has_all(requirement.sensitive)
+  expect protected_cells(grid, hidden, requirement)
+    == protected_cells(grid, Set.of(places(grid)), requirement)
 }
 
 test "publishing any extra blank would expose a sensitive cell" (seed: u32) {
   var rng = random.new(seed)
   grid = random_grid(edit rng, max_side: 6, largest: 12)
-  sensitive = Set.of(rng.sample(places(grid), rng.between(1, 8)))
-  required_range = Count(rng.between(1, 15))
-  hidden = cycles(grid, sensitive, required_range)
-  protected = wide_cells(grid, hidden, required_range).intersection(sensitive)
-  for extra in hidden.difference(sensitive) {
+  requirement = Requirement {
+    sensitive: Set.of(rng.sample(places(grid), rng.between(1, 8))),
+    range: Count(rng.between(1, 15)),
+    threshold: Count(rng.between(0, 20)),
+  }
+
+  hidden = cycles(grid, requirement)
+  protected = protected_cells(grid, hidden, requirement)
+  for extra in hidden.difference(requirement.sensitive) {
     fewer = hidden.difference(Set.of([extra]))
-    expect not wide_cells(grid, fewer, required_range).has_all(protected)
+    expect not protected_cells(grid, fewer, requirement).has_all(protected)
   }
 }

@@ -173,6 +173,59 @@ test "the audit shows where a rectangle is too narrow" with scenarios {
   })
 }
 
+const haast =
+  "Area,Bus,Bicycle,Walk,Total\nHaast,2,3,40,45\nHokitika,20,30,50,100\nTotal,22,33,90,145\n"
+
+test "cells are hidden until each small count could be the threshold" with scenarios {
+  header = "Area,Bus,Bicycle,Walk,Total"
+  (command, input, output) = each(
+    ("release", Text(haast), "{header}\nHaast,S,S,S,45\nHokitika,S,S,S,100\nTotal,22,33,90,145\n"),
+    (
+      "release --range 1",
+      "{header}\nHaast,1,0,40,41\nHokitika,20,30,50,100\nTotal,21,30,90,141\n",
+      "{header}\nHaast,S,0,S,41\nHokitika,S,30,S,100\nTotal,21,30,90,141\n",
+    ),
+    (
+      "release --threshold 10",
+      "{header}\nHaast,3,4,40,47\nHokitika,20,30,50,100\nTotal,23,34,90,147\n",
+      "{header}\nHaast,S,S,S,47\nHokitika,S,S,S,100\nTotal,23,34,90,147\n",
+    ),
+  )
+
+  with_tool(() => {
+    outcome = run_command(command, input: input)
+    expect outcome.exit_code == 0 and outcome.stdout == output
+  })
+}
+
+test "the audit shows where a rectangle stays below the threshold" with scenarios {
+  with_tool(() => {
+    expect run_command("audit", input: haast) == CommandResult {
+      stdout: """
+        method,row,column,count,low,high,status
+        cycles,Haast,Bus,2,0,22,protected
+        cycles,Haast,Bicycle,3,0,33,protected
+        cycles,Haast,Walk,40,0,45,extra
+        cycles,Hokitika,Bus,20,0,22,extra
+        cycles,Hokitika,Bicycle,30,0,33,extra
+        cycles,Hokitika,Walk,50,45,90,extra
+        rectangles,Haast,Bus,2,0,5,exposed
+        rectangles,Haast,Bicycle,3,0,5,exposed
+        rectangles,Hokitika,Bus,20,17,22,extra
+        rectangles,Hokitika,Bicycle,30,28,33,extra
+
+        """,
+      stderr: """
+        2 sensitive cells, required range 5
+        method      hidden cells  their sum  audit
+        cycles                 6        145  passed, chosen
+        rectangles             4         55  failed, 2 exposed
+
+        """,
+    }
+  })
+}
+
 test "bad input and bad options exit with 2" with scenarios {
   with_tool(() => {
     expect run_command("release x")
@@ -248,10 +301,10 @@ fn written(grid: Grid, hidden: Set<Place>) -> Text {
   text + "Total{grid.column_totals.map(total => ",{total}").join("")},{grid.grand_total}\n"
 }
 
-test "a reader who tries every table can't narrow a sensitive cell" (seed: u32) with scenarios {
+test "a reader who tries every table can't expose a sensitive cell" (seed: u32) with scenarios {
   var rng = random.new(seed)
   grid = random_grid(edit rng, max_side: 3, largest: 4)
-  threshold = rng.between(2, 3)
+  threshold = rng.between(2, 5)
   range = rng.between(1, 4)
   sensitive = places(grid).filter(place => 0 < grid.at(place) < threshold)
   with_tool(() => {
@@ -261,16 +314,24 @@ test "a reader who tries every table can't narrow a sensitive cell" (seed: u32) 
       fields = outcome.stdout.lines().map(line => line.split(',').list())
       hidden = Set.of(places(grid).filter(place => fields[place.row + 1][place.column + 1] == "S"))
       expect outcome.stdout == written(grid, hidden)
-      expect survives_trial(grid, hidden, sensitive, range)
+      expect survives_trial(grid, hidden, sensitive, threshold, range)
+      expect not (grid.row_totals + grid.column_totals).any(total => 0 < total < threshold)
     } else {
       expect outcome.exit_code == 1 and outcome.stdout == ""
-      expect (grid.row_totals + grid.column_totals).any(total => 0 < total < threshold)
-        or not survives_trial(grid, Set.of(places(grid)), sensitive, range)
+      expect not survives_trial(grid, Set.of(places(grid)), sensitive, threshold, range)
     }
   })
 }
 
-fn survives_trial(grid: Grid, hidden: Set<Place>, sensitive: [Place], range: Int) -> Bool {
+fn survives_trial(
+  grid: Grid,
+  hidden: Set<Place>,
+  sensitive: [Place],
+  threshold: Int,
+  range: Int,
+) -> Bool {
   found = counts_by_trial(grid, hidden)
-  sensitive.all(place => found.get(place) is some(counts) and counts.size > range)
+  sensitive.all(place => {
+    found.get(place) is some(counts) and counts.size > range and counts.has(threshold)
+  })
 }

@@ -10,11 +10,10 @@ import ./sheet { Sheet }
 
 pub type Comparison {
   pub readonly sheet: Sheet,
-  pub readonly threshold: Count,
   pub readonly requirement: Requirement,
   pub readonly audits: List<Audit>,
 }
-  claim old_module.has_small_counts(@requirement.sensitive, @sheet.grid, @threshold)
+  claim old_module.has_small_counts(@requirement.sensitive, @sheet.grid, @requirement.threshold)
   claim every audit in @audits {
     if audit.passed() { is_safe(@sheet.grid, @requirement, audit.hidden) }
   }
@@ -24,7 +23,7 @@ pub fn Comparison.of(sheet: Sheet, threshold: Count, range: Count) -> Comparison
   // The audits are of this table, for the options that were asked for and the old module's flags.
   claim if succeeds {
     identical(result.sheet, sheet)
-      and result.threshold == threshold
+      and result.requirement.threshold == threshold
       and result.requirement.range == range
   }
 
@@ -42,7 +41,7 @@ pub fn Comparison.of(sheet: Sheet, threshold: Count, range: Count) -> Comparison
     result.audits is [first, second]
       and identical(
         first,
-        Audit.of(sheet.grid, result.requirement, :cycles, cycles(sheet.grid, flags, range)),
+        Audit.of(sheet.grid, result.requirement, :cycles, cycles(sheet.grid, result.requirement)),
       )
       and any old_module.rectangles(grid, cells, asked) returned hidden {
         identical(grid, sheet.grid)
@@ -54,17 +53,17 @@ pub fn Comparison.of(sheet: Sheet, threshold: Count, range: Count) -> Comparison
 
   grid = sheet.grid
   sensitive = old_module.sensitive_cells(grid, threshold)
-  requirement = Requirement { sensitive, range }
+  requirement = Requirement { sensitive, threshold, range }
   by_rectangles =
     Audit.of(grid, requirement, :rectangles, old_module.rectangles(grid, sensitive, range))
-  by_cycles = Audit.of(grid, requirement, :cycles, cycles(grid, sensitive, range))
+  by_cycles = Audit.of(grid, requirement, :cycles, cycles(grid, requirement))
   if not by_cycles.passed()
       and not by_rectangles.passed()
       and not is_exposed_by_totals(grid, requirement) {
     panic("both methods failed on a table that could be protected")
   }
 
-  Comparison { sheet, threshold, requirement, audits: [by_cycles, by_rectangles] }
+  Comparison { sheet, requirement, audits: [by_cycles, by_rectangles] }
 }
 
 // The fields of the table to release.
@@ -85,11 +84,11 @@ pub fn Comparison.safe_table(self) -> List<List<Text>>? {
 
   // Its reader can't see or narrow down any small count.
   claim if result is some(fields) {
-    protects(@sheet.fields, fields, @threshold, @requirement.range)
+    protects(@sheet.fields, fields, @requirement.threshold, @requirement.range)
   }
 
   chosen = try choose(@audits)
   shown = @sheet.hiding(chosen.hidden)
-  proof safe_cells_protect(@sheet, @requirement, chosen.hidden, shown, @threshold)
+  proof safe_cells_protect(@sheet, @requirement, chosen.hidden, shown)
   shown
 }

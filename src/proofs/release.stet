@@ -10,15 +10,14 @@ proof fn safe_cells_protect(
   requirement: Requirement,
   hidden: Set<Place>,
   shown: [List<Text>],
-  threshold: Count,
 ) {
   require sheet.is_shown_as(shown, hidden), is_safe(sheet.grid, requirement, hidden)
-  require old_module.has_small_counts(requirement.sensitive, sheet.grid, threshold)
-  claim protects(sheet.fields, shown, threshold, requirement.range)
+  require old_module.has_small_counts(requirement.sensitive, sheet.grid, requirement.threshold)
+  claim protects(sheet.fields, shown, requirement.threshold, requirement.range)
 
   prove every row in 1..sheet.grid.height() + 1 {
     every column in 1..sheet.grid.width() + 1 {
-      if 1 <= sheet.grid.counts[row - 1][column - 1] < threshold {
+      if 1 <= sheet.grid.counts[row - 1][column - 1] < requirement.threshold {
         shown[row][column] == "S" and is_uncertain(shown, row - 1, column - 1, requirement.range)
       }
     }
