@@ -11,20 +11,34 @@ pub spec fn only_hides(original: [List<Text>], shown: [List<Text>]) -> Bool {
   }
 }
 
-// Every small count is hidden, and a reader can't narrow it to less than `range`.
+// Every small count is hidden, and a reader can't narrow it to less than `range`, or tell that
+// it's small. No small count or total is shown.
 pub spec fn protects(
   original: [List<Text>],
   shown: [List<Text>],
   threshold: Int,
   range: Int,
 ) -> Bool {
-  only_hides(original, shown) and every row, line in original {
-    every column, field in line {
-      if is_count(original, row, column)
-          and number(field) is some(count)
-          and 1 <= count < threshold {
-        shown[row][column] == "S" and is_uncertain(shown, row - 1, column - 1, range)
+  only_hides(original, shown)
+    and shows_nothing_small(shown, threshold)
+    and every row, line in original {
+      every column, field in line {
+        if is_count(original, row, column)
+            and number(field) is some(count)
+            and 1 <= count < threshold {
+          shown[row][column] == "S"
+            and is_uncertain(shown, row - 1, column - 1, range)
+            and could_reach(shown, row - 1, column - 1, threshold)
+        }
       }
+    }
+}
+
+// Outside the labels, no field is a number from 1 to just below the threshold.
+pub spec fn shows_nothing_small(shown: [List<Text>], threshold: Int) -> Bool {
+  every row in 1..shown.size {
+    every column in 1..shown[row].size {
+      if number(shown[row][column]) is some(value) { not (1 <= value < threshold) }
     }
   }
 }
@@ -45,6 +59,16 @@ pub spec fn is_uncertain(shown: [List<Text>], row: Int, column: Int, range: Int)
         and 0 <= column < low[row].size
         and high[row][column] - low[row][column] >= range
     }
+  }
+}
+
+// A table fits what's shown, and has at least `threshold` at this position among its counts.
+pub spec fn could_reach(shown: [List<Text>], row: Int, column: Int, threshold: Int) -> Bool {
+  any guess: List<List<Count>> {
+    fits(guess, shown)
+      and 0 <= row < guess.size
+      and 0 <= column < guess[row].size
+      and guess[row][column] >= threshold
   }
 }
 

@@ -1,9 +1,9 @@
 // Why hidden cells that are safe in the grid are safe from a reader of the fields.
 part of release
 
-import ../grid { Place }
-import ../ranges { Range, is_possible, is_reached }
-import ../rules { fits, is_uncertain }
+import ../grid { Grid, Place }
+import ../ranges { Range, is_possible, is_reached, widest_range }
+import ../rules { could_reach, fits, is_uncertain, shows_nothing_small }
 
 proof fn safe_cells_protect(
   sheet: Sheet,
@@ -15,10 +15,14 @@ proof fn safe_cells_protect(
   require old_module.has_small_counts(requirement.sensitive, sheet.grid, requirement.threshold)
   claim protects(sheet.fields, shown, requirement.threshold, requirement.range)
 
+  no_total_is_small(sheet.grid, requirement, hidden)
+  prove shows_nothing_small(shown, requirement.threshold)
   prove every row in 1..sheet.grid.height() + 1 {
     every column in 1..sheet.grid.width() + 1 {
       if 1 <= sheet.grid.counts[row - 1][column - 1] < requirement.threshold {
-        shown[row][column] == "S" and is_uncertain(shown, row - 1, column - 1, requirement.range)
+        shown[row][column] == "S"
+          and is_uncertain(shown, row - 1, column - 1, requirement.range)
+          and could_reach(shown, row - 1, column - 1, requirement.threshold)
       }
     }
   } by {
@@ -39,9 +43,45 @@ proof fn sensitive_cell_is_uncertain(
   require sheet.is_shown_as(shown, hidden), is_safe(sheet.grid, requirement, hidden)
   require requirement.sensitive.has(place)
   claim is_uncertain(shown, place.row, place.column, requirement.range)
+  claim could_reach(shown, place.row, place.column, requirement.threshold)
 
   // The two tables that the audit built fit what the reader sees, as any possible table does.
   prove every guess: List<List<Count>> {
     if is_possible(sheet.grid, hidden, guess) { fits(guess, shown) }
   }
+}
+
+// A small total would include a small count, which couldn't reach the threshold.
+proof fn no_total_is_small(grid: Grid, requirement: Requirement, hidden: Set<Place>) {
+  require is_safe(grid, requirement, hidden)
+  require old_module.has_small_counts(requirement.sensitive, grid, requirement.threshold)
+  claim every total in grid.row_totals { total == 0 or total >= requirement.threshold }
+  claim every total in grid.column_totals { total == 0 or total >= requirement.threshold }
+  claim grid.grand_total == 0 or grid.grand_total >= requirement.threshold
+
+  prove every row in 0..grid.height() {
+    every column in 0..grid.width() {
+      if grid.counts[row][column] > 0 {
+        grid.row_totals[row] >= requirement.threshold
+          and grid.column_totals[column] >= requirement.threshold
+      }
+    }
+  } by {
+    totals_reach_threshold(grid, requirement, hidden, Place { row, column })
+  }
+}
+
+proof fn totals_reach_threshold(
+  grid: Grid,
+  requirement: Requirement,
+  hidden: Set<Place>,
+  place: Place,
+) {
+  require is_safe(grid, requirement, hidden)
+  require old_module.has_small_counts(requirement.sensitive, grid, requirement.threshold)
+  require grid.has(place), grid.at(place) > 0
+  claim grid.row_totals[place.row] >= requirement.threshold
+  claim grid.column_totals[place.column] >= requirement.threshold
+
+  prove widest_range(grid, place).high >= requirement.threshold
 }
