@@ -3,7 +3,7 @@ part of release
 
 import ../grid { Grid, Place }
 import ../ranges { Range, is_possible, is_reached, widest_range }
-import ../rules { could_reach, fits, is_uncertain, shows_nothing_small }
+import ../rules { could_reach, fits, is_uncertain }
 
 proof fn safe_cells_protect(
   sheet: Sheet,
@@ -16,7 +16,6 @@ proof fn safe_cells_protect(
   claim protects(sheet.fields, shown, requirement.threshold, requirement.range)
 
   no_total_is_small(sheet.grid, requirement, hidden)
-  prove shows_nothing_small(shown, requirement.threshold)
   prove every row in 1..sheet.grid.height() + 1 {
     every column in 1..sheet.grid.width() + 1 {
       if 1 <= sheet.grid.counts[row - 1][column - 1] < requirement.threshold {
