@@ -60,8 +60,9 @@ def check(rows, columns, required_range, threshold=6):
     for cell, count in sensitive.items():
         row, column = cell
         down = units_around(blanks, cell, row, column, count)
-        up = units_around(blanks, cell, column, row, required_range)
+        up = units_around(blanks, cell, column, row, max(required_range, threshold))
         assert down + up >= required_range, f"{cell} is exposed"
+        assert count + up >= threshold, f"{cell} is known to be small"
 
 
 def check_refused(rows, columns, required_range, threshold):
@@ -70,7 +71,7 @@ def check_refused(rows, columns, required_range, threshold):
     # No cell can exceed its row's total, so nothing can protect a small count in a small row.
     lines = [[int(field) for field in line.split(",")[1:]] for line in table.splitlines()[1:-1]]
     assert any(
-        total < required_range and 1 <= count < threshold
+        total < max(required_range, threshold) and 1 <= count < threshold
         for *counts, total in lines
         for count in counts
     )
@@ -82,9 +83,11 @@ def check_refused(rows, columns, required_range, threshold):
 check(rows=67, columns=20, required_range=20)
 check(rows=100, columns=100, required_range=5)
 check(rows=600, columns=20, required_range=5)
+check(rows=200, columns=12, required_range=1, threshold=20)
 check(rows=30, columns=30, required_range=150, threshold=20)
 check_refused(rows=30, columns=12, required_range=150, threshold=20)
 check_refused(rows=2400, columns=20, required_range=1000, threshold=6)
+check_refused(rows=2400, columns=20, required_range=5, threshold=1000)
 
 # Unlike `release`, `audit` runs both methods on a table that its totals rule out.
 table = run("invent --rows 30 --columns 12")
