@@ -33,20 +33,21 @@ Those figures are invented. `invent` makes more tables, and `audit` lists every 
 the hidden cells, and `audit` prints their true counts.
 
 - A table is a CSV file of counts, with labels in its first row and column, and totals in its last.
-- `--threshold 6`, the default, makes the counts from 1 to 5 sensitive. Totals are always published,
-  however small.
+- `--threshold 6`, the default, makes the counts from 1 to 5 sensitive, and keeps each one's highest
+  possible count at 6 or more, whatever the range is.
 - `--range 5`, the default, keeps a sensitive cell's lowest and highest possible counts at least 5
   apart.
 - Any other cell that the old module flags is protected too.
 - Hiding less means fewer cells, and then a smaller sum of hidden counts.
 - If a small count's totals are so tight that nothing could protect it, `release` names the cell and
-  stops before it tries either method. `audit` lists all such cells.
+  stops before it tries either method. `audit` lists all such cells. That rules out any table with a
+  total from 1 to just below the threshold.
 - The exit code is 1 if no table is safe, 2 for a bad table or option, and 3 if Python or the output
   failed. It's also 2 if Python can't start at all, as when tmp/main.foreign is missing.
 
-On 200 invented 12 × 8 tables, the cycles hid 974 extra cells and the rectangles 1,808. The search
-is greedy, so it may not find the fewest. The time grows with the square of the table's size, and
-with the number of sensitive cells. On four cores:
+On 200 invented 12 × 8 tables, the cycles hid 994 extra cells. The rectangles hid 1,808, and failed
+the audit in 31 tables. The search is greedy, so it may not find the fewest. The time grows with the
+square of the table's size, and with the number of sensitive cells. On four cores:
 
 | Table | Sensitive cells | Seconds |
 |-|-|-|
@@ -72,6 +73,8 @@ about these limits, so check them yourself.
 - **Subtotals aren't recognized.** Leave them out, and don't publish them elsewhere. A table whose
   totals count them again is accepted, and `x,S,50,52,S,113` gives away a 2 if 52 is a subtotal.
 - **Totals are always published.** If a total is itself confidential, don't release the table.
+- **Cells are protected one at a time.** In `x,S,S,6` either count could be 6, but a reader can see
+  that they aren't both.
 - **Tables have to hold counts.** A sum of dollars can give away one large contributor, and nothing
   here looks for that.
 
@@ -89,8 +92,9 @@ The claim is in src/main.stet, and src/rules.stet says what it means for a reade
 **Checked on every run,** with a proof that the check can't be skipped, and means this much:
 - Every count from 1 to just below the threshold, apart from the totals, is flagged, and every
   flagged cell is hidden.
-- For each, two tables fit all that's printed, and differ there by at least the required range. The
-  audit builds both and adds them up.
+- For each, two tables fit all that's printed, and differ there by at least the required range. In
+  one, the count there is at least the threshold. The audit builds both and adds them up.
+- No count or total that's printed is from 1 to just below the threshold.
 - `release` refuses a table as unsafe only if no choice of hidden cells could protect it.
 
 If Python misses a count, the run exits with 3. A wrong table from the audit, or a needless refusal,
@@ -102,8 +106,8 @@ is a panic (exit code 101). Either way, no table is printed.
 - The audit's ranges are the widest possible, so that a result that's safe passes, and every count
   inside one is possible too. That's compared with trying every way to fill in small tables.
 - The cycles protect a table whenever any choice of cells could, and each extra blank is needed.
-- Parsing the options, their defaults, the other exit codes, the summary, which cell a refusal names,
-  what `audit` prints, and `invent`.
+- Parsing the options, their defaults, the other exit codes, the summary, which cell a refusal names
+  and why, what `audit` prints, and `invent`.
 
 The proofs rely on the claims of Stet's own libraries, such as its CSV reader and writer. They assume
 nothing about Python's answers, or that the flow library finds the right flows.
