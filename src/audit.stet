@@ -1,6 +1,6 @@
 // Judges each method's hidden cells, and chooses between the methods.
 import ./grid { Count, Grid, Place }
-import ./ranges { Exposure, Range, is_reached, possible_ranges, widest_range }
+import ./ranges { Exposure, Range, is_reached, possible_ranges, publishes_totals, widest_range }
 
 pub type Method = cycles | rectangles
 
@@ -17,14 +17,16 @@ pub spec fn is_safe(grid: Grid, requirement: Requirement, hidden: Set<Place>) ->
     hidden.has(place) and any range: Range {
       range.place == place
         and is_reached(grid, hidden, range)
-        and range.high - range.low >= requirement.range
-        and range.high >= requirement.threshold
+        and range.meets(requirement.threshold, requirement.range)
     }
   }
 }
 
+// Whether no choice of inner cells is enough.
 pub spec fn cannot_be_safe(grid: Grid, requirement: Requirement) -> Bool {
-  every hidden: Set<Place> { not is_safe(grid, requirement, hidden) }
+  every hidden: Set<Place> {
+    if publishes_totals(grid, hidden) { not is_safe(grid, requirement, hidden) }
+  }
 }
 
 // Whether the totals alone expose a sensitive cell.
@@ -38,19 +40,20 @@ pub fn is_exposed_by_totals(grid: Grid, requirement: Requirement) -> Bool {
 pub spec fn totals_leave_room(grid: Grid, threshold: Count, range: Count) -> Bool {
   every place: Place {
     if grid.has(place) and 1 <= grid.at(place) < threshold {
-      widest = widest_range(grid, place)
-      widest.high - widest.low >= range and widest.high >= threshold
+      widest_range(grid, place).meets(threshold, range)
     }
   }
 }
 
-// Whether there's a small count that no choice of hidden cells could protect.
+// Whether there's a small count that no choice of inner cells could protect.
 pub spec fn has_unprotectable_count(grid: Grid, threshold: Count, range: Count) -> Bool {
   any place: Place {
     grid.has(place) and 1 <= grid.at(place) < threshold and every hidden: Set<Place> {
       every found: Range {
-        if found.place == place and is_reached(grid, hidden, found) {
-          found.high - found.low < range or found.high < threshold
+        if publishes_totals(grid, hidden)
+            and found.place == place
+            and is_reached(grid, hidden, found) {
+          not found.meets(threshold, range)
         }
       }
     }
@@ -97,8 +100,7 @@ pub fn Audit.of(grid: Grid, requirement: Requirement, method: Method, hidden: Se
     requirement.sensitive.has(place)
       and if hidden.has(place) {
         any range in result.ranges {
-          range.place == place
-            and (range.high - range.low < requirement.range or range.high < requirement.threshold)
+          range.place == place and not range.meets(requirement.threshold, requirement.range)
         }
       }
   }

@@ -1,9 +1,12 @@
-// How far hidden cells can move without changing any total.
+// How far hidden cells can move without changing anything that's published.
 //
 // Think of each row and each column as a node. Going from a row to a column raises the cell where
 // they cross, and going from a column to a row lowers it. Around a cycle, every node gains what it
 // loses, so the totals stay the same. The furthest that a cell can move is then a maximum flow from
 // one of its ends back to the other, through the other hidden cells.
+//
+// The row and the column of totals are nodes too. A row's or a column's total has to rise when its
+// cells do, so its edges run the other way. The grand total's run as an inner cell's do.
 import graph
 import ./grid { Count, Grid, Place, max_count }
 
@@ -12,12 +15,23 @@ pub type Direction = up | down
 // What to add to each cell that changes.
 pub type Shift = Map<Place, Int>
 
-// The nodes that moving a cell leads from and to. Rows are numbered first, and then columns.
+// Rows are numbered first, and then columns.
+pub fn first_column_node(grid: Grid) -> Size { grid.height() + 1 }
+pub fn node_count(grid: Grid) -> Size { first_column_node(grid) + grid.width() + 1 }
+
+// Which way a cell moves when a cycle crosses it, from its row or else from its column.
+pub fn direction_across(grid: Grid, place: Place, is_from_row: Bool) -> Direction {
+  is_reversed = (place.row == grid.height()) != (place.column == grid.width())
+  if is_from_row != is_reversed { :up } else { :down }
+}
+
+// The nodes that moving a cell leads from and to.
 pub fn ends(grid: Grid, place: Place, direction: Direction) -> (Int, Int) {
-  column_node = grid.height() + place.column
-  match direction {
-    :up => (place.row, column_node)
-    :down => (column_node, place.row)
+  column_node = first_column_node(grid) + place.column
+  if direction == direction_across(grid, place, is_from_row: true) {
+    (place.row, column_node)
+  } else {
+    (column_node, place.row)
   }
 }
 
@@ -34,15 +48,15 @@ pub type Blanks {
 pub fn Blanks.new(grid: Grid, hidden: Set<Place>) -> Blanks {
   from grid
 
-  source = grid.height() + grid.width()
-  var edges = List.filled_by(source, node => (source, node))
+  source = node_count(grid)
+  var edges: List<(Int, Int)> = List.filled_by(source, node => (source, node))
   var capacities = List.filled(source, u32(0))
   var up_edges = Map<Place, Size>()
   for place in hidden {
     up_edges[place] = edges.size
     edges.extend([ends(grid, place, :up), ends(grid, place, :down)])
 
-    // No cell can exceed the grand total, so max_count is as good as no limit.
+    // No move is by more than max_count, so that is as good as no limit.
     capacities.extend([max_count, u32(grid.at(place))])
   }
 
@@ -51,7 +65,8 @@ pub fn Blanks.new(grid: Grid, hidden: Set<Place>) -> Blanks {
 }
 
 // Moves a hidden cell as far as it can go, but by no more than `limit`. The result has an entry for
-// that cell even if it can't move.
+// that cell even if it can't move. If anything bounds a cell, it can't rise by more than the grand
+// total, so the default limit only stops one that's unbounded.
 pub fn Blanks.move(self, place: Place, direction: Direction, limit: Count = max_count) -> Shift {
   (from, to) = ends(@grid, place, direction)
   own_edge = @up_edges.get(place) else panic("only a hidden cell can move")

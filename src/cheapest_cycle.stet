@@ -1,6 +1,6 @@
 // Finds a cycle through a cell, as a shortest path from one of its ends back to the other.
 // blanks.stet explains the nodes. Cells that are already hidden cost nothing.
-import ./blanks { Direction, Shift, ends }
+import ./blanks { Direction, Shift, ends, first_column_node, node_count }
 import ./grid { Grid, Place }
 
 // The cycle has to move the cell by `amount`, on top of the move that `shift` has already made.
@@ -31,7 +31,7 @@ pub fn cells_to_hide(grid: Grid, hidden: Set<Place>, goal: Goal) -> Set<Place>? 
 // This is Dijkstra's algorithm.
 fn search(grid: Grid, hidden: Set<Place>, goal: Goal) -> List<Route?> {
   (finish, start) = ends(grid, goal.place, goal.direction)
-  var routes: List<Route?> = List.filled(grid.height() + grid.width(), none)
+  var routes: List<Route?> = List.filled(node_count(grid), none)
   routes[start] = Route { cost: (0, 0), previous: finish, cell: goal.place }
   var queue = Heap<(Cost, Int)>()
   queue.push(((0, 0), start), (a, b) => a < b)
@@ -39,13 +39,13 @@ fn search(grid: Grid, hidden: Set<Place>, goal: Goal) -> List<Route?> {
   while queue.pop((a, b) => a < b) is some((spent, node)) and node != finish {
     if routes[node]?.cost != spent { continue }  // A cheaper route was found after this was queued.
 
-    is_row = node < grid.height()
+    is_row = node < first_column_node(grid)
     direction: Direction = if is_row { :up } else { :down }
     for across in 0..(if is_row { grid.width() } else { grid.height() }) {
       cell = if is_row {
         Place { row: node, column: across }
       } else {
-        Place { row: across, column: node - grid.height() }
+        Place { row: across, column: node - first_column_node(grid) }
       }
 
       if cell == goal.place or not goal.has_room(grid, cell, direction) { continue }

@@ -49,7 +49,8 @@ test "nothing more is hidden for a cell that the totals give away" {
 
 fn protected_cells(grid: Grid, hidden: Set<Place>, requirement: Requirement) -> Set<Place> {
   enough = possible_ranges(grid, hidden).filter(range => {
-    range.high - range.low >= requirement.range and range.high >= requirement.threshold
+    high = range.high else return true
+    high - range.low >= requirement.range and high >= requirement.threshold
   })
 
   Set.of(enough.map(range => range.place)).intersection(requirement.sensitive)

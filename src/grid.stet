@@ -5,7 +5,7 @@ pub const max_count = 0xffff_ffff
 
 pub type Count = Int where 0 <= it <= max_count
 
-// A cell's position among the counts, from 0. Totals have no Place, so they can't be hidden.
+// A cell's position, from 0. The totals are in the row and the column that follow the inner cells.
 pub data Place { row: Size, column: Size }
 
 pub type Grid {
@@ -72,6 +72,31 @@ pub fn Grid.of(counts: [List<Count>]) -> Grid {
 
 pub fn Grid.height(self) -> Size { @row_totals.size }
 pub fn Grid.width(self) -> Size { @column_totals.size }
-pub fn Grid.at(self, place: Place) -> Count { @counts[place.row][place.column] }
 
+pub fn Grid.at(self, place: Place) -> Count {
+  if place.row == @height() {
+    if place.column == @width() { @grand_total } else { @column_totals[place.column] }
+  } else {
+    if place.column == @width() { @row_totals[place.row] } else { @counts[place.row][place.column] }
+  }
+}
+
+// Whether `place` is an inner cell.
 pub fn Grid.has(self, place: Place) -> Bool { place.row < @height() and place.column < @width() }
+
+pub fn Grid.has_total(self, place: Place) -> Bool {
+  place.row <= @height() and place.column <= @width() and not @has(place)
+}
+
+pub fn Grid.row_end(self, row: Size) -> Place { Place { row, column: @width() } }
+pub fn Grid.column_end(self, column: Size) -> Place { Place { row: @height(), column } }
+
+// Where the grand total is.
+pub fn Grid.corner(self) -> Place { Place { row: @height(), column: @width() } }
+
+// Where each total is, in reading order.
+pub fn Grid.totals(self) -> List<Place> {
+  List.filled_by(@height(), row => @row_end(row))
+    + List.filled_by(@width(), column => @column_end(column))
+    + [@corner()]
+}

@@ -1,15 +1,22 @@
-// What a reader can work out about each hidden cell from the published cells and the totals.
+// What a reader can work out about each hidden cell from the cells and totals that are published.
 import parallel
 import ./blanks { Blanks, Shift }
-import ./grid { Count, Grid, Place, adds_up, wrong_total }
+import ./grid { Count, Grid, Place, max_count }
+import ./rules { value_at }
 
-// Whether `guess` is a table of counts that has the same totals and the same published cells, so
-// that a reader can't tell it from the real one.
-pub spec fn is_possible(grid: Grid, hidden: Set<Place>, guess: [List<Count>]) -> Bool {
-  adds_up(guess, grid.row_totals, grid.column_totals) and keeps_published(grid, hidden, guess)
+// Whether `guess` is a table of inner cells that has the same published cells and totals, so that a
+// reader can't tell it from the real one. A reader knows nothing of max_count.
+pub spec fn is_possible(grid: Grid, hidden: Set<Place>, guess: [List<Size>]) -> Bool {
+  has_same_shape(grid, guess)
+    and keeps_published(grid, hidden, guess)
+    and keeps_totals(grid, hidden, guess)
 }
 
-spec fn keeps_published(grid: Grid, hidden: Set<Place>, guess: [List<Count>]) -> Bool {
+spec fn has_same_shape(grid: Grid, guess: [List<Size>]) -> Bool {
+  guess.size == grid.height() and every line in guess { line.size == grid.width() }
+}
+
+spec fn keeps_published(grid: Grid, hidden: Set<Place>, guess: [List<Size>]) -> Bool {
   every place: Place {
     if grid.has(place) and not hidden.has(place) {
       guess[place.row][place.column] == grid.at(place)
@@ -17,34 +24,71 @@ spec fn keeps_published(grid: Grid, hidden: Set<Place>, guess: [List<Count>]) ->
   }
 }
 
+spec fn keeps_totals(grid: Grid, hidden: Set<Place>, guess: [List<Size>]) -> Bool {
+  (hidden.has(grid.corner()) or guess.sum(line => line.sum()) == grid.grand_total)
+    and every row, total in grid.row_totals {
+      hidden.has(grid.row_end(row)) or guess[row].sum() == total
+    }
+    and every column, total in grid.column_totals {
+      hidden.has(grid.column_end(column)) or guess.sum(line => line[column]) == total
+    }
+}
+
 pub spec fn could_be(grid: Grid, hidden: Set<Place>, place: Place, count: Int) -> Bool {
-  grid.has(place) and any guess: List<List<Count>> {
-    is_possible(grid, hidden, guess) and guess[place.row][place.column] == count
+  (grid.has(place) or grid.has_total(place)) and any guess: List<List<Size>> {
+    is_possible(grid, hidden, guess)
+      and value_at(guess, grid.width(), place.row, place.column) == count
   }
 }
 
 // The lowest and the highest count that a hidden cell could hold.
-pub data Range { place: Place, low: Count, high: Count }
+pub data Range {
+  place: Place,
+  low: Size,
+  high: Size?,  // none if nothing bounds it
+}
 
 // Why a range doesn't protect a sensitive cell.
 pub type Exposure = too_narrow | below_threshold
 
 pub fn Range.exposure(self, threshold: Count, required_range: Count) -> Exposure? {
-  if @high - @low < required_range { return :too_narrow }
-  if @high < threshold { :below_threshold } else { none }
+  high = try @high
+  if high - @low < required_range { return :too_narrow }
+  if high < threshold { :below_threshold } else { none }
 }
 
+pub spec fn Range.meets(self, threshold: Int, required_range: Int) -> Bool {
+  if @high is some(high) { high - @low >= required_range and high >= threshold } else { true }
+}
+
+// An unbounded cell has to go far enough for any range or threshold that could be asked for.
 pub spec fn is_reached(grid: Grid, hidden: Set<Place>, range: Range) -> Bool {
-  could_be(grid, hidden, range.place, range.low) and could_be(grid, hidden, range.place, range.high)
+  could_be(grid, hidden, range.place, range.low)
+    and if range.high is some(high) {
+      could_be(grid, hidden, range.place, high)
+    } else {
+      any far: Size {
+        could_be(grid, hidden, range.place, far) and far - range.low >= max_count
+      }
+    }
 }
 
-// The range that a cell would have if only the totals were published.
+pub spec fn publishes_totals(grid: Grid, hidden: Set<Place>) -> Bool {
+  every place in hidden { grid.has(place) }
+}
+
+// The range that an inner cell would have if only the totals were published.
 pub fn widest_range(grid: Grid, place: Place) -> Range {
-  // No choice of hidden cells gives it more.
+  // No choice of inner cells gives it more.
   claim every hidden: Set<Place> {
     every range: Range {
-      if range.place == place and is_reached(grid, hidden, range) {
-        result.low <= range.low and range.high <= result.high
+      if publishes_totals(grid, hidden)
+          and range.place == place
+          and is_reached(grid, hidden, range) {
+        result.low <= range.low
+          and range.high is some(high)
+          and result.high is some(most)
+          and high <= most
       }
     }
   }
@@ -55,8 +99,8 @@ pub fn widest_range(grid: Grid, place: Place) -> Range {
   highest = min(row_total, column_total)
 
   // A cell is a part of both its totals, and the rest of its row has to fit in the other columns.
-  prove every guess: List<List<Count>> {
-    if adds_up(guess, grid.row_totals, grid.column_totals) {
+  prove every guess: List<List<Size>> {
+    if has_same_shape(grid, guess) and keeps_totals(grid, Set(), guess) {
       lowest <= guess[place.row][place.column] <= highest
     }
   }
@@ -79,30 +123,59 @@ pub fn possible_ranges(grid: Grid, hidden: Set<Place>) -> List<Range> {
 fn range_of(grid: Grid, hidden: Set<Place>, blanks: Blanks, place: Place) -> Range {
   claim result.place == place and is_reached(grid, hidden, result)
 
-  Range {
-    place,
-    low: count_after(grid, hidden, place, blanks.move(place, :down)),
-    high: count_after(grid, hidden, place, blanks.move(place, :up)),
-  }
+  low = count_after(grid, hidden, place, blanks.move(place, :down))
+  high = count_after(grid, hidden, place, blanks.move(place, :up))
+  is_unbounded = high - low >= max_count and can_rise_forever(grid, hidden, place)
+  Range { place, low, high: if is_unbounded { none } else { high } }
+}
+
+// An inner cell and its three totals can rise together without end, if all four are hidden. Any
+// other way to raise a cell lowers another.
+fn can_rise_forever(grid: Grid, hidden: Set<Place>, place: Place) -> Bool {
+  hidden.any(cell => {
+    together = [cell, grid.row_end(cell.row), grid.column_end(cell.column), grid.corner()]
+    grid.has(cell) and together.has(place) and together.all(other => hidden.has(other))
+  })
 }
 
 // A wrong flow could make a cell look safe, so none is trusted. This builds the table that a shift
 // leads to, and checks it against all that's published.
-fn count_after(grid: Grid, hidden: Set<Place>, place: Place, shift: Shift) -> Count {
+fn count_after(grid: Grid, hidden: Set<Place>, place: Place, shift: Shift) -> Size {
   claim could_be(grid, hidden, place, result)
 
-  var guess = copy grid.counts
+  var guess = grid.counts.map(line => line.map(count => Size(count)))
   for moved, change in shift {
-    invariant keeps_published(grid, hidden, guess)
+    invariant has_same_shape(grid, guess) and keeps_published(grid, hidden, guess)
 
     if not hidden.has(moved) { panic("a flow moved a published cell") }
-    guess[moved.row][moved.column] =
-      Count.of(grid.at(moved) + change) else panic("a flow moved a cell too far")
+    if grid.has(moved) {
+      guess[moved.row][moved.column] =
+        Size.of(grid.at(moved) + change) else panic("a flow moved a cell too far")
+    }
   }
 
-  if wrong_total(guess, grid.row_totals, grid.column_totals) is not none {
-    panic("a flow changed a total")
+  if changes_published_total(grid, hidden, guess) { panic("a flow changed a published total") }
+  count_in(grid, guess, place)
+}
+
+fn changes_published_total(grid: Grid, hidden: Set<Place>, guess: [List<Size>]) -> Bool {
+  row_sums = guess.map(line => line.sum())
+  for row, total in grid.row_totals {
+    if row_sums[row] != total and not hidden.has(grid.row_end(row)) { return true }
   }
 
-  guess[place.row][place.column]
+  for column, total in grid.column_totals {
+    if guess.sum(line => line[column]) != total and not hidden.has(grid.column_end(column)) {
+      return true
+    }
+  }
+
+  row_sums.sum() != grid.grand_total and not hidden.has(grid.corner())
+}
+
+// A guess's count for an inner cell, or what it adds up to for a total.
+fn count_in(grid: Grid, guess: [List<Size>], place: Place) -> Int {
+  if place == grid.corner() { return guess.sum(line => line.sum()) }
+  if place.row == grid.height() { return guess.sum(line => line[place.column]) }
+  if place.column == grid.width() { guess[place.row].sum() } else { guess[place.row][place.column] }
 }

@@ -37,7 +37,7 @@ pub fn cell_ranges(comparison: Comparison) -> Text {
         column,
         "{count}",
         "{range.low}",
-        "{range.high}",
+        if range.high is some(high) { "{high}" } else { "unbounded" },
         status(comparison, audit, range.place),
       ])
     }

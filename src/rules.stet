@@ -72,6 +72,19 @@ pub spec fn could_reach(shown: [List<Text>], row: Int, column: Int, threshold: I
   }
 }
 
+// What a guess at the inner cells has at a position. Its totals follow its rows and its columns.
+pub spec fn value_at(guess: [List<Size>], width: Int, row: Int, column: Int) -> Int {
+  if row == guess.size {
+    if column == width {
+      guess.sum(counts => counts.sum())
+    } else {
+      guess.sum(counts => counts[column])
+    }
+  } else {
+    if column == width { guess[row].sum() } else { guess[row][column] }
+  }
+}
+
 // Whether a guess at the counts agrees with every count and total that's shown.
 pub spec fn fits(guess: [List<Count>], shown: [List<Text>]) -> Bool {
   if shown.size != guess.size + 2 { return false }

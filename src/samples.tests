@@ -28,49 +28,70 @@ pub fn random_grid(edit rng: random.Rng, max_side: Int, largest: Count) -> Grid 
 }
 
 // A slow reader, who tries every way to fill in the blanks. Returns the counts that each hidden
-// cell has in the ways that match the totals.
-pub fn counts_by_trial(grid: Grid, hidden: Set<Place>) -> Map<Place, Set<Int>> {
+// cell or total has in the ways that match the published totals. An inner cell that's in none of
+// those is tried up to `ceiling`.
+pub fn counts_by_trial(
+  grid: Grid,
+  hidden: Set<Place>,
+  ceiling: Int? = none,
+) -> Map<Place, Set<Int>> {
   var trial = Trial {
-    blanks: hidden.keys(),
-    row_left: grid.row_totals.map(total => Int(total)),
-    column_left: grid.column_totals.map(total => Int(total)),
+    grid,
+    hidden,
+    ceiling,
+    blanks: hidden.keys().filter(place => grid.has(place)),
+    filled: List.filled(grid.height() + 1, List.filled(grid.width() + 1, 0)),
   }
 
   for place in places(grid) {
-    if not hidden.has(place) { trial.subtract(place, grid.at(place)) }
+    if not hidden.has(place) { trial.add(place, grid.at(place)) }
   }
 
-  trial.fill_rest()
+  trial.fill_from(0)
   trial.seen
 }
 
 type Trial {
+  grid: Grid,
+  hidden: Set<Place>,
+  ceiling: Int?,
   blanks: List<Place>,
-  row_left: List<Int>,
-  column_left: List<Int>,
-  filled: List<Int> = [],
+  filled: List<List<Int>>,  // the counts so far, and their totals
   seen: Map<Place, Set<Int>> = Map(),
 }
 
-fn Trial.subtract(edit self, place: Place, count: Int) {
-  @row_left[place.row] -= count
-  @column_left[place.column] -= count
+fn Trial.at(self, place: Place) -> Int { @filled[place.row][place.column] }
+
+fn Trial.totals_of(self, place: Place) -> [Place; 3] {
+  [@grid.row_end(place.row), @grid.column_end(place.column), @grid.corner()]
 }
 
-fn Trial.fill_rest(edit self) {
-  place = @blanks.get(@filled.size) else {
-    if (@row_left + @column_left).all(left => left == 0) {
-      for at, blank in @blanks { @seen.get_or_insert(blank, Set()).add(@filled[at]) }
+fn Trial.add(edit self, place: Place, count: Int) {
+  @filled[place.row][place.column] += count
+  for total in @totals_of(place) { @filled[total.row][total.column] += count }
+}
+
+// How far each of these totals is from being used up, if it's published.
+fn Trial.left_in(self, totals: [Place]) -> List<Int> {
+  totals.filter(total => not @hidden.has(total)).map(total => @grid.at(total) - @at(total))
+}
+
+fn Trial.fill_from(edit self, first: Size) {
+  place = @blanks.get(first) else {
+    if @left_in(@grid.totals()).all(left => left == 0) {
+      for blank in @hidden {
+        count = @at(blank)
+        @seen.get_or_insert(blank, Set()).add(count)
+      }
     }
 
     return
   }
 
-  for count in 0..=min(@row_left[place.row], @column_left[place.column]) {
-    @filled.push(count)
-    @subtract(place, count)
-    @fill_rest()
-    @subtract(place, -count)
-    @filled.pop()
+  most = @left_in(@totals_of(place)).min() else @ceiling else panic("this table needs a ceiling")
+  for count in 0..=most {
+    @add(place, count)
+    @fill_from(first + 1)
+    @add(place, -count)
   }
 }

@@ -82,5 +82,5 @@ proof fn totals_reach_threshold(
   claim grid.row_totals[place.row] >= requirement.threshold
   claim grid.column_totals[place.column] >= requirement.threshold
 
-  prove widest_range(grid, place).high >= requirement.threshold
+  prove widest_range(grid, place).meets(requirement.threshold, requirement.range)
 }
