@@ -7,7 +7,7 @@ import ./ranges { Range }
 data Margin { published_sum: Int, hidden_count: Int = 0 }
 
 // What a reader sees of the totals.
-pub type Margins { grid: read Grid, hidden: Set<Place>, rows: Margin, columns: Margin }
+pub type Margins { grid: read Grid, pub readonly hidden: Set<Place>, rows: Margin, columns: Margin }
 
 pub fn Margins.new(grid: Grid, hidden: [Place]) -> Margins {
   from grid

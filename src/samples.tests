@@ -27,6 +27,22 @@ pub fn random_grid(edit rng: random.Rng, max_side: Int, largest: Count) -> Grid 
   Grid.of(List.filled_by(height, _ => List.filled_by(width, _ => Count(rng.between(0, largest)))))
 }
 
+// Its rows and columns differ widely in size, and many of its counts are 0.
+pub fn uneven_grid(edit rng: random.Rng, max_side: Int) -> Grid {
+  rows = List.filled_by(rng.between(1, max_side), _ => rng.between(1, 6))
+  columns = List.filled_by(rng.between(1, max_side), _ => rng.between(1, 4))
+  Grid.of(
+    rows.map(
+      row => columns.map(column => Count(rng.between(0, row * column) * min(rng.below(3), 1)))
+    )
+  )
+}
+
+// The inner cells and the totals that are from 1 to just below the threshold.
+pub fn small_cells(grid: Grid, threshold: Int) -> List<Place> {
+  (places(grid) + grid.totals()).filter(place => 0 < grid.at(place) < threshold)
+}
+
 // A slow reader, who tries every way to fill in the blanks. Returns the counts that each hidden
 // cell or total has in the ways that match the published totals. An inner cell that's in none of
 // those is tried up to `ceiling`.
