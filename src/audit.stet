@@ -6,7 +6,12 @@ pub type Method = cycles | rectangles
 
 // Each sensitive cell's lowest and highest possible counts have to be at least `range` apart, and
 // the highest has to be at least `threshold`.
-pub data Requirement { sensitive: Set<Place>, threshold: Count, range: Count }
+pub data Requirement {
+  sensitive: Set<Place>,
+  threshold: Count,
+  range: Count,
+  may_hide_totals: Bool = false,
+}
 
 pub fn Requirement.is_met_by(self, range: Range) -> Bool {
   range.exposure(@threshold, @range) is none

@@ -1,6 +1,7 @@
 // Finds a cycle through a cell, as a shortest path from one of its ends back to the other.
-// blanks.stet explains the nodes. Cells that are already hidden cost nothing.
-import ./blanks { Direction, Shift, ends, first_column_node, node_count }
+// blanks.stet explains the nodes. Cells that are already hidden cost nothing. Totals are chosen
+// beforehand, so a cycle passes only through those that are hidden.
+import ./blanks { Direction, Shift, direction_across, ends, first_column_node, node_count }
 import ./grid { Grid, Place }
 
 // The cycle has to move the cell by `amount`, on top of the move that `shift` has already made.
@@ -40,14 +41,16 @@ fn search(grid: Grid, hidden: Set<Place>, goal: Goal) -> List<Route?> {
     if routes[node]?.cost != spent { continue }  // A cheaper route was found after this was queued.
 
     is_row = node < first_column_node(grid)
-    direction: Direction = if is_row { :up } else { :down }
-    for across in 0..(if is_row { grid.width() } else { grid.height() }) {
+    for across in 0..=(if is_row { grid.width() } else { grid.height() }) {
       cell = if is_row {
         Place { row: node, column: across }
       } else {
         Place { row: across, column: node - first_column_node(grid) }
       }
 
+      if not grid.has(cell) and not hidden.has(cell) { continue }
+
+      direction = direction_across(grid, cell, is_from_row: is_row)
       if cell == goal.place or not goal.has_room(grid, cell, direction) { continue }
 
       (_, next) = ends(grid, cell, direction)

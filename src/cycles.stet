@@ -5,12 +5,19 @@ import ./blanks { Blanks, Direction, Shift }
 import ./cheapest_cycle { Goal }
 import ./grid { Grid, Place }
 import ./ranges { widest_range }
+import ./totals { extra_totals }
 
 // Returns all the cells to hide, including the sensitive ones.
 pub fn cycles(grid: Grid, requirement: Requirement) -> Set<Place> {
   sensitive = requirement.sensitive
-  var plan = Plan(grid, sensitive, requirement)
-  protectable = sensitive.keys().filter(place => requirement.is_met_by(widest_range(grid, place)))
+  var hidden = copy sensitive
+  if requirement.may_hide_totals { hidden.extend(extra_totals(grid, requirement)) }
+
+  var plan = Plan(grid, hidden, requirement)
+  protectable = sensitive.keys().filter(place => {
+    requirement.may_hide_totals or requirement.is_met_by(widest_range(grid, place))
+  })
+
   for place in protectable { plan.protect(place) }
   plan.publish_unneeded(plan.hidden.difference(sensitive).keys(), protectable)
   plan.hidden

@@ -1,7 +1,7 @@
 import random
-import ./grid { Count }
+import ./grid { Count, max_count }
 import ./ranges { possible_ranges }
-import ./samples { marked, places, random_grid }
+import ./samples { marked, places, protecting_small, random_grid, uneven_grid }
 
 fn protecting(picture: Str, range: Count, threshold: Count = 6) -> Requirement {
   Requirement { sensitive: marked(picture), threshold, range }
@@ -86,5 +86,34 @@ test "publishing any extra blank would expose a sensitive cell" (seed: u32) {
   for extra in hidden.difference(requirement.sensitive) {
     fewer = hidden.difference(Set.of([extra]))
     expect not protected_cells(grid, fewer, requirement).has_all(protected)
+  }
+}
+
+test "more inner cells are hidden so that a smaller total will do" {
+  grid = Grid.of([[3, 0, 0], [0, 0, 20], [30, 40, 50]])
+  expect cycles(grid, protecting_small(grid)) == marked("x..x ..xx x.x.")
+}
+
+test "the largest range and threshold can be met in the largest table" {
+  grid = Grid.of([[1, max_count - 1]])
+  expect cycles(grid, protecting_small(grid, range: max_count)) == marked("xx. xx.")
+  expect cycles(grid, protecting_small(grid, threshold: max_count)) == marked("xx. xx.")
+}
+
+test "if totals may be hidden, every cell is protected and every extra blank is needed" (
+  seed: u32,
+) {
+  var rng = random.new(seed)
+  grid = uneven_grid(edit rng, max_side: 5)
+  range = Count(rng.between(1, each(8, 40, max_count)))
+  requirement = protecting_small(grid, Count(rng.between(2, 10)), range)
+  hidden = cycles(grid, requirement)
+  expect protected_cells(grid, hidden, requirement) == requirement.sensitive
+
+  extras = hidden.difference(requirement.sensitive)
+  expect extras.intersection(Set.of(grid.totals())) == Set.of(extra_totals(grid, requirement))
+  for extra in extras {
+    fewer = hidden.difference(Set.of([extra]))
+    expect protected_cells(grid, fewer, requirement) != requirement.sensitive
   }
 }

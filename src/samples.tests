@@ -1,5 +1,6 @@
 // Helpers that the tests share.
 import random
+import ./audit { Requirement }
 import ./grid { Count, Grid, Place }
 
 // The cells that a picture such as "x. .x" marks with an x. Each word is a row.
@@ -41,6 +42,11 @@ pub fn uneven_grid(edit rng: random.Rng, max_side: Int) -> Grid {
 // The inner cells and the totals that are from 1 to just below the threshold.
 pub fn small_cells(grid: Grid, threshold: Int) -> List<Place> {
   (places(grid) + grid.totals()).filter(place => 0 < grid.at(place) < threshold)
+}
+
+pub fn protecting_small(grid: Grid, threshold: Count = 6, range: Count = 5) -> Requirement {
+  sensitive = Set.of(small_cells(grid, threshold))
+  Requirement { sensitive, threshold, range, may_hide_totals: true }
 }
 
 // A slow reader, who tries every way to fill in the blanks. Returns the counts that each hidden

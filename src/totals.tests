@@ -1,11 +1,7 @@
 import random
 import ./audit { Audit }
 import ./grid { Count }
-import ./samples { marked, places, small_cells, uneven_grid }
-
-fn protecting_small(grid: Grid, threshold: Count, range: Count) -> Requirement {
-  Requirement { sensitive: Set.of(small_cells(grid, threshold)), threshold, range }
-}
+import ./samples { marked, places, protecting_small, uneven_grid }
 
 fn extras(counts: [List<Count>], threshold: Count = 6, range: Count = 5) -> Set<Place> {
   grid = Grid.of(counts)
