@@ -41,6 +41,13 @@ pub fn is_exposed_by_totals(grid: Grid, requirement: Requirement) -> Bool {
   requirement.sensitive.any(place => not requirement.is_met_by(widest_range(grid, place)))
 }
 
+// Lets totals be hidden, and makes the small ones sensitive.
+pub fn Requirement.include_totals(edit self, grid: Grid) {
+  small = grid.totals().filter(total => 0 < grid.at(total) < @threshold)
+  @sensitive.extend(small)
+  @may_hide_totals = true
+}
+
 // Whether each small count would be protected if only the totals were published.
 pub spec fn totals_leave_room(grid: Grid, threshold: Count, range: Count) -> Bool {
   every place: Place {

@@ -24,6 +24,7 @@ data Options {
   file: cli.File?,          // CSV, with totals in the last row and column (default: standard input)
   threshold: Positive = 6,  // counts from 1 to N - 1 are sensitive
   range: Positive = 5,      // a sensitive cell's possible counts must span at least N
+  hide_totals: Bool,        // hide totals too, if nothing less can protect the table
 }
 
 data Invention {
@@ -65,7 +66,7 @@ claim before io.report(exit_code, _) {
 }
 
 spec fn is_safe_release(output: [u8], options: Options) -> Bool {
-  any Comparison.of(sheet, threshold, range) returned comparison {
+  any Comparison.of(sheet, threshold, range, _) returned comparison {
     was_read(options.file, sheet.fields)
       and threshold == options.threshold
       and range == options.range
@@ -84,7 +85,7 @@ spec fn cannot_protect_counts(options: Options) -> Bool {
 
 // Python may flag more than the small counts.
 spec fn cannot_protect_flags(options: Options) -> Bool {
-  any Comparison.of(sheet, threshold, range) returned comparison {
+  any Comparison.of(sheet, threshold, range, _) returned comparison {
     was_read(options.file, sheet.fields)
       and threshold == options.threshold
       and range == options.range
@@ -108,24 +109,27 @@ fn print_release(options: Options) {
   }
 
   // The methods can take minutes, so they aren't run if the totals rule out every result.
-  claim before Comparison.of(searched, _, _) {
-    totals_leave_room(searched.grid, options.threshold, options.range)
+  claim before Comparison.of(searched, _, _, _) {
+    options.hide_totals or totals_leave_room(searched.grid, options.threshold, options.range)
   }
 
   sheet = read_sheet(options.file)
-  if exposed_small_count(sheet.grid, options.threshold, options.range) is some((place, exposure)) {
+  if not options.hide_totals
+      and exposed_small_count(sheet.grid, options.threshold, options.range)
+        is some((place, exposure)) {
     (row, column) = sheet.labels(place)
     fail ExposedByTotals { row, column, exposure }
   }
 
-  comparison = Comparison.of(sheet, options.threshold, options.range)
+  comparison = Comparison.of(sheet, options.threshold, options.range, options.hide_totals)
   io.print_error(report.summary(comparison))
   fields = comparison.safe_table() else fail NoSafeTable {}
   io.write_stdout(to_csv(fields))
 }
 
 fn print_audit(options: Options) {
-  comparison = Comparison.of(read_sheet(options.file), options.threshold, options.range)
+  sheet = read_sheet(options.file)
+  comparison = Comparison.of(sheet, options.threshold, options.range, options.hide_totals)
   io.print_error(report.summary(comparison))
   io.write_stdout(report.cell_ranges(comparison))
   if choose(comparison.audits) is none { fail NoSafeTable {} }

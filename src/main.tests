@@ -4,7 +4,7 @@ import random
 import server/scenarios { CommandResult, run_command, write_file }
 import ./grid { Count, Grid, Place }
 import ./old_module { OldModule }
-import ./samples { counts_by_trial, marked, places, random_grid }
+import ./samples { counts_by_trial, marked, places, random_grid, small_cells, uneven_grid }
 
 const commuters: Str = embed "../examples/commuters.csv"
 
@@ -235,6 +235,8 @@ test "bad input and bad options exit with 2" with scenarios {
       stderr: "withhold: the totals don't add up to the grand total\n",
     }
 
+    expect run_command("release --hide-totals", input: ",a,T\nx,3,3\nT,3,4").exit_code == 2
+    expect run_command("release --hide-totals", input: ",a,T\nx,3,S\nT,3,3").exit_code == 2
     expect run_command("release commuters.csv --range 0").exit_code == 2
     expect run_command("release commuters.csv --threshold 0").exit_code == 2
     expect run_command("invent --rows 10001 --columns 1000").exit_code == 2
@@ -268,7 +270,8 @@ FailingPython is OldModule {
 test "an error in Python exits with 3, and prints no table"
     with scenarios, OldModule = FailingPython { can_flag: each(false, true) } {
   message = if OldModule.can_flag { "no rectangles" } else { "no flags" }
-  command = each("release", "audit")
+  command =
+    each("release", "audit", "release --hide-totals --range 99", "audit --hide-totals --range 99")
   with_tool(() => {
     expect run_command(command, input: ",a,b,T\nx,2,10,12\ny,20,30,50\nT,22,40,62")
       == CommandResult { exit_code: 3, stderr: "withhold: the Python module failed: {message}\n" }
@@ -289,16 +292,17 @@ test "labels come back as they were" with scenarios {
 
 fn written(grid: Grid, hidden: Set<Place>) -> Text {
   var text = "{",c".repeat(grid.width())},Total\n"
-  for row, counts in grid.counts {
-    text.add("r")
-    for column, count in counts {
-      text.add(if hidden.has(Place { row, column }) { ",S" } else { ",{count}" })
+  for row in 0..=grid.height() {
+    text.add(if row < grid.height() { "r" } else { "Total" })
+    for column in 0..=grid.width() {
+      place = Place { row, column }
+      text.add(if hidden.has(place) { ",S" } else { ",{grid.at(place)}" })
     }
 
-    text.add(",{grid.row_totals[row]}\n")
+    text.add("\n")
   }
 
-  text + "Total{grid.column_totals.map(total => ",{total}").join("")},{grid.grand_total}\n"
+  text
 }
 
 test "a reader who tries every table can't expose a sensitive cell" (seed: u32) with scenarios {
@@ -311,8 +315,7 @@ test "a reader who tries every table can't expose a sensitive cell" (seed: u32) 
     outcome =
       run_command("release --threshold {threshold} --range {range}", input: written(grid, Set()))
     if outcome.exit_code == 0 {
-      fields = outcome.stdout.lines().map(line => line.split(',').list())
-      hidden = Set.of(places(grid).filter(place => fields[place.row + 1][place.column + 1] == "S"))
+      hidden = blanks_in(outcome.stdout, places(grid))
       expect outcome.stdout == written(grid, hidden)
       expect survives_trial(grid, hidden, sensitive, threshold, range)
       expect not (grid.row_totals + grid.column_totals).any(total => 0 < total < threshold)
@@ -323,6 +326,11 @@ test "a reader who tries every table can't expose a sensitive cell" (seed: u32) 
   })
 }
 
+fn blanks_in(output: Str, among: [Place]) -> Set<Place> {
+  fields = output.lines().map(line => line.split(',').list())
+  Set.of(among.filter(place => fields[place.row + 1][place.column + 1] == "S"))
+}
+
 fn survives_trial(
   grid: Grid,
   hidden: Set<Place>,
@@ -330,8 +338,152 @@ fn survives_trial(
   threshold: Int,
   range: Int,
 ) -> Bool {
-  found = counts_by_trial(grid, hidden)
+  found = counts_by_trial(grid, hidden, ceiling: grid.grand_total + threshold + range)
   sensitive.all(place => {
     found.get(place) is some(counts) and counts.size > range and counts.has(threshold)
+  })
+}
+
+test "with --hide-totals, small totals are hidden, and any that they need" with scenarios {
+  (command, input, output) = each(
+    (
+      "release --hide-totals",
+      "Area,Bus,Bicycle,Total\nHaast,3,0,3\nGreymouth,200,300,500\nHokitika,20,30,50\nRoss,0,0,0\nTotal,223,330,553\n",
+      "Area,Bus,Bicycle,Total\nHaast,S,0,S\nGreymouth,200,300,500\nHokitika,S,30,S\nRoss,0,0,0\nTotal,223,330,553\n",
+    ),
+    (
+      "release --hide-totals",
+      "Area,Bus,Bicycle,Total\nHaast,3,0,3\nRoss,4,0,4\nHokitika,20,30,50\nTotal,27,30,57\n",
+      "Area,Bus,Bicycle,Total\nHaast,S,0,S\nRoss,S,0,S\nHokitika,20,30,50\nTotal,27,30,57\n",
+    ),
+    (
+      "release --hide-totals --threshold 10",
+      "Area,Bus,Bicycle,Total\nHaast,20,3,23\nHokitika,30,4,34\nTotal,50,7,57\n",
+      "Area,Bus,Bicycle,Total\nHaast,S,S,23\nHokitika,S,S,34\nTotal,S,S,57\n",
+    ),
+    (
+      "release --hide-totals",
+      "Area,Bus,Bicycle,Walk,Total\nHaast,2,20,20,42\nTotal,2,20,20,42\n",
+      "Area,Bus,Bicycle,Walk,Total\nHaast,S,S,20,42\nTotal,S,S,20,42\n",
+    ),
+    (
+      "release --hide-totals",
+      "Area,Bus,Bicycle,Total\nHaast,2,0,2\nHokitika,0,30,30\nTotal,2,30,32\n",
+      "Area,Bus,Bicycle,Total\nHaast,S,0,S\nHokitika,0,S,S\nTotal,S,S,32\n",
+    ),
+    (
+      "release --hide-totals",
+      "Area,Bus,Bicycle,Walk,Total\nHaast,2,3,40,45\nHokitika,20,30,50,100\nTotal,22,33,90,145\n",
+      "Area,Bus,Bicycle,Walk,Total\nHaast,S,S,S,45\nHokitika,S,S,S,100\nTotal,22,33,90,145\n",
+    ),
+  )
+
+  with_tool(() => {
+    outcome = run_command(command, input: input)
+    expect outcome.exit_code == 0 and outcome.stdout == output
+  })
+}
+
+test "the audit and the summary count a hidden total as a cell" with scenarios {
+  input = "Area,Bus,Bicycle,All modes\nHaast,2,3,5\nHokitika,20,30,50\nWest Coast,22,33,55\n"
+  with_tool(() => {
+    expect run_command("audit --hide-totals", input: input) == CommandResult {
+      stdout: """
+        method,row,column,count,low,high,status
+        cycles,Haast,Bus,2,0,22,protected
+        cycles,Haast,Bicycle,3,0,33,protected
+        cycles,Haast,All modes,5,0,55,protected
+        cycles,Hokitika,Bus,20,0,22,extra
+        cycles,Hokitika,Bicycle,30,0,33,extra
+        cycles,Hokitika,All modes,50,0,55,extra
+        rectangles,Haast,Bus,2,0,5,exposed
+        rectangles,Haast,Bicycle,3,0,5,exposed
+        rectangles,Haast,All modes,5,5,5,exposed
+        rectangles,Hokitika,Bus,20,17,22,extra
+        rectangles,Hokitika,Bicycle,30,28,33,extra
+
+        """,
+      stderr: """
+        3 sensitive cells, required range 5
+        method      hidden cells  their sum  audit
+        cycles                 6        110  passed, chosen
+        rectangles             5         60  failed, 3 exposed
+
+        """,
+    }
+  })
+}
+
+test "the audit says where nothing bounds a cell" with scenarios {
+  input = "Area,Bus,Total\nHaast,3,3\nTotal,3,3\n"
+  with_tool(() => {
+    expect run_command("audit --hide-totals", input: input) == CommandResult {
+      stdout: """
+        method,row,column,count,low,high,status
+        cycles,Haast,Bus,3,0,unbounded,protected
+        cycles,Haast,Total,3,0,unbounded,protected
+        cycles,Total,Bus,3,0,unbounded,protected
+        cycles,Total,Total,3,0,unbounded,protected
+        rectangles,Haast,Bus,3,0,unbounded,protected
+        rectangles,Haast,Total,3,0,unbounded,protected
+        rectangles,Total,Bus,3,0,unbounded,protected
+        rectangles,Total,Total,3,0,unbounded,protected
+
+        """,
+      stderr: """
+        4 sensitive cells, required range 5
+        method      hidden cells  their sum  audit
+        cycles                 4         12  passed, chosen
+        rectangles             4         12  passed
+
+        """,
+    }
+  })
+}
+
+test "the old module is given no totals" with scenarios {
+  input = written(Grid.of([[3, 0], [20, 30]]), Set())
+  with_tool(() => {
+    expect run_command("release --hide-totals", input: input).exit_code == 0
+  })
+
+  expect OldModule.flag_sensitive.calls[0].args.counts == [[3, 0], [20, 30]]
+  expect OldModule.hide_rectangles.calls[0].args.counts == [[3, 0], [20, 30]]
+  expect OldModule.hide_rectangles.calls[0].args.sensitive == marked("x").keys()
+}
+
+test "totals are hidden for a flagged count that isn't small" with scenarios {
+  OldModule.flag_sensitive.answer_next(marked("x").keys())
+  grid = Grid.of([[20], [30]])
+  with_tool(() => {
+    expect run_command("release --hide-totals", input: written(grid, Set())).stdout
+      == written(grid, marked("xx xx"))
+  })
+}
+
+test "--hide-totals changes only the tables that would be refused" (seed: u32) with scenarios {
+  var rng = random.new(seed)
+  input = written(uneven_grid(edit rng, max_side: 6), Set())
+  command = "{each("release", "audit")} --threshold {rng.between(2, 6)} --range {rng.between(1, 6)}"
+  with_tool(() => {
+    without = run_command(command, input: input)
+    outcome = run_command("{command} --hide-totals", input: input)
+    expect outcome.exit_code == 0
+    expect (outcome == without) == (without.exit_code == 0)
+  })
+}
+
+test "a reader who tries every table can't expose a sensitive total" (seed: u32) with scenarios {
+  var rng = random.new(seed)
+  (max_side, largest) = each((2, 4), (3, 1))
+  grid = random_grid(edit rng, max_side, Count(largest))
+  threshold = rng.between(2, 4)
+  range = rng.between(1, 4)
+  command = "release --hide-totals --threshold {threshold} --range {range}"
+  with_tool(() => {
+    outcome = run_command(command, input: written(grid, Set()))
+    hidden = blanks_in(outcome.stdout, places(grid) + grid.totals())
+    expect outcome.exit_code == 0 and outcome.stdout == written(grid, hidden)
+    expect survives_trial(grid, hidden, small_cells(grid, threshold), threshold, range)
   })
 }

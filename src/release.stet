@@ -19,7 +19,12 @@ pub type Comparison {
   }
   claim @audits.any(audit => audit.passed()) or cannot_be_safe(@sheet.grid, @requirement)
 
-pub fn Comparison.of(sheet: Sheet, threshold: Count, range: Count) -> Comparison {
+pub fn Comparison.of(
+  sheet: Sheet,
+  threshold: Count,
+  range: Count,
+  hide_totals: Bool,
+) -> Comparison {
   // The audits are of this table, for the options that were asked for and the old module's flags.
   claim if succeeds {
     identical(result.sheet, sheet)
@@ -52,14 +57,19 @@ pub fn Comparison.of(sheet: Sheet, threshold: Count, range: Count) -> Comparison
   }
 
   grid = sheet.grid
-  sensitive = old_module.sensitive_cells(grid, threshold)
-  requirement = Requirement { sensitive, threshold, range }
-  by_rectangles =
-    Audit.of(grid, requirement, :rectangles, old_module.rectangles(grid, sensitive, range))
+  flagged = old_module.sensitive_cells(grid, threshold)
+  var requirement = Requirement { sensitive: flagged, threshold, range }
+
+  // A small total always exposes a cell, so any other table is treated as it is without the option.
+  if hide_totals and is_exposed_by_totals(grid, requirement) { requirement.include_totals(grid) }
+
+  sensitive_totals = requirement.sensitive.difference(flagged)
+  corners = old_module.rectangles(grid, flagged, range)
+  by_rectangles = Audit.of(grid, requirement, :rectangles, corners.union(sensitive_totals))
   by_cycles = Audit.of(grid, requirement, :cycles, cycles(grid, requirement))
   if not by_cycles.passed()
       and not by_rectangles.passed()
-      and not is_exposed_by_totals(grid, requirement) {
+      and (hide_totals or not is_exposed_by_totals(grid, requirement)) {
     panic("both methods failed on a table that could be protected")
   }
 

@@ -112,8 +112,7 @@ const suppressed = "S"
 pub spec fn Sheet.is_shown_as(self, shown: [List<Text>], hidden: Set<Place>) -> Bool {
   shown.size == @fields.size and every row, line in @fields {
     shown[row].size == line.size and every column, original in line {
-      is_count = 0 < row < @fields.size - 1 and 0 < column < line.size - 1
-      if is_count and hidden.has(Place { row: row - 1, column: column - 1 }) {
+      if row > 0 and column > 0 and hidden.has(Place { row: row - 1, column: column - 1 }) {
         shown[row][column] == "S"
       } else {
         shown[row][column] == original
@@ -131,9 +130,8 @@ pub fn Sheet.hiding(self, hidden: Set<Place>) -> List<List<Text>> {
 }
 
 fn Sheet.shown_field(self, hidden: Set<Place>, row: Size, column: Size) -> Text {
-  if row > 0 and column > 0 {
-    place = Place { row: row - 1, column: column - 1 }
-    if @grid.has(place) and hidden.has(place) { return suppressed }
+  if row > 0 and column > 0 and hidden.has(Place { row: row - 1, column: column - 1 }) {
+    return suppressed
   }
 
   @fields[row][column]
