@@ -159,6 +159,10 @@ fn complain(exit_code: u8, message: Str) -> u8 {
   io.report(exit_code, "withhold: {system.unquoted_line(message)}")
 }
 
+fn refuse(reason: Str) -> u8 {
+  complain(1, "{reason}, so no table can be released; try --hide-totals")
+}
+
 fn main() -> u8 {
   // A command reports success only if its output was written.
   claim if result == 0 { io.write_stdout returned _ or cli.read failed _ }
@@ -169,7 +173,7 @@ fn main() -> u8 {
   command = cli.read<Command>("withhold") catch e { return cli.report(e) }
   run(command) catch failure {
     return match failure {
-      NoSafeTable(_) => complain(1, "neither method passed the audit, so no table can be released")
+      NoSafeTable(_) => refuse("neither method passed the audit")
       ExposedByTotals(e) => {
         cell = "row \"{e.row}\", column \"{e.column}\""
         harm = match e.exposure {
@@ -177,7 +181,7 @@ fn main() -> u8 {
           :below_threshold => "show that {cell} is below the threshold"
         }
 
-        complain(1, "the totals alone {harm}, so no table can be released")
+        refuse("the totals alone {harm}")
       }
       InvalidTable(e) => complain(2, e.reason)
       PythonFailed(e) => complain(3, "the Python module failed: {e.reason}")

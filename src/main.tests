@@ -46,7 +46,8 @@ test "a table that its totals rule out is refused, and the cell is named" with s
   with_tool(() => {
     expect run_command("release {options}", input: input) == CommandResult {
       exit_code: 1,
-      stderr: "withhold: the totals alone leave {cell} too little range, so no table can be released\n",
+      stderr: "withhold: the totals alone leave {cell} too little range, "
+        + "so no table can be released; try --hide-totals\n",
     }
   })
 }
@@ -78,7 +79,7 @@ test "a table with a small total is refused, and the first cell is named" with s
     expect run_command(command, input: input) == CommandResult {
       exit_code: 1,
       stderr: "withhold: the totals alone show that {cell} is below the threshold, "
-        + "so no table can be released\n",
+        + "so no table can be released; try --hide-totals\n",
     }
   })
 
@@ -102,7 +103,7 @@ test "no table is printed if neither method passes" with scenarios {
     outcome = run_command("release commuters.csv --range 64 --threshold 1")
     expect outcome.exit_code == 1 and outcome.stdout == ""
     expect outcome.stderr.ends_with(
-      "neither method passed the audit, so no table can be released\n"
+      "neither method passed the audit, so no table can be released; try --hide-totals\n"
     )
   })
 }
@@ -169,7 +170,8 @@ test "the audit shows where a rectangle is too narrow" with scenarios {
         """,
     }
 
-    expect run_command("audit --range 15", input: input).exit_code == 1
+    refused = run_command("audit --range 15", input: input)
+    expect refused.exit_code == 1 and refused.stderr.ends_with("; try --hide-totals\n")
   })
 }
 
