@@ -41,8 +41,19 @@ pub fn is_exposed_by_totals(grid: Grid, requirement: Requirement) -> Bool {
   requirement.sensitive.any(place => not requirement.is_met_by(widest_range(grid, place)))
 }
 
+pub spec fn is_small_total(grid: Grid, place: Place, threshold: Count) -> Bool {
+  grid.has_total(place) and 1 <= grid.at(place) < threshold
+}
+
 // Lets totals be hidden, and makes the small ones sensitive.
 pub fn Requirement.include_totals(edit self, grid: Grid) {
+  claim @may_hide_totals and @threshold == old @threshold and @range == old @range
+  claim if cannot_be_safe(grid, old self) { cannot_be_safe(grid, self) }
+  claim every place: Place {
+    @sensitive.has(place)
+      == ((old @sensitive).has(place) or is_small_total(grid, place, @threshold))
+  }
+
   small = grid.totals().filter(total => 0 < grid.at(total) < @threshold)
   @sensitive.extend(small)
   @may_hide_totals = true

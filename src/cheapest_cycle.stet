@@ -15,6 +15,11 @@ data Route { cost: Cost, previous: Int, cell: Place }
 
 // Returns the cells of the cheapest cycle that aren't hidden yet.
 pub fn cells_to_hide(grid: Grid, hidden: Set<Place>, goal: Goal) -> Set<Place>? {
+  require hidden.has(goal.place)
+  claim if result is some(cells) {
+    every cell in cells { grid.has(cell) }
+  }
+
   if not goal.has_room(grid, goal.place, goal.direction) { return none }
 
   (finish, start) = ends(grid, goal.place, goal.direction)
@@ -31,6 +36,12 @@ pub fn cells_to_hide(grid: Grid, hidden: Set<Place>, goal: Goal) -> Set<Place>? 
 
 // This is Dijkstra's algorithm.
 fn search(grid: Grid, hidden: Set<Place>, goal: Goal) -> List<Route?> {
+  claim every found in result {
+    if found is some(route) {
+      route.cell == goal.place or grid.has(route.cell) or hidden.has(route.cell)
+    }
+  }
+
   (finish, start) = ends(grid, goal.place, goal.direction)
   var routes: List<Route?> = List.filled(node_count(grid), none)
   routes[start] = Route { cost: (0, 0), previous: finish, cell: goal.place }

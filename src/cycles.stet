@@ -4,11 +4,15 @@ import ./audit { Requirement }
 import ./blanks { Blanks, Direction, Shift }
 import ./cheapest_cycle { Goal }
 import ./grid { Grid, Place }
-import ./ranges { widest_range }
+import ./ranges { publishes_totals, widest_range }
 import ./totals { extra_totals }
 
 // Returns all the cells to hide, including the sensitive ones.
 pub fn cycles(grid: Grid, requirement: Requirement) -> Set<Place> {
+  claim if not requirement.may_hide_totals and publishes_totals(grid, requirement.sensitive) {
+    publishes_totals(grid, result)
+  }
+
   sensitive = requirement.sensitive
   var hidden = copy sensitive
   if requirement.may_hide_totals { hidden.extend(extra_totals(grid, requirement)) }
@@ -27,6 +31,11 @@ type Plan { grid: read Grid, hidden: Set<Place>, blanks: Blanks, requirement: re
 
 fn Plan.new(grid: Grid, take hidden: Set<Place>, requirement: Requirement) -> Plan {
   Plan { grid, blanks: Blanks(grid, hidden), hidden, requirement }
+}
+
+spec fn Plan.adds_no_total_to(self, earlier: Plan) -> Bool {
+  identical(@grid, earlier.grid)
+    and every place in @hidden { @grid.has(place) or earlier.hidden.has(place) }
 }
 
 // A cell's moves toward being protected.
@@ -50,6 +59,8 @@ fn Plan.spread(self, place: Place) -> Spread {
 
 // Adds cycles until the cell is protected, each time the one that hides least for what it gains.
 fn Plan.protect(edit self, place: Place) {
+  claim @adds_no_total_to(old self)
+
   loop {
     spread = @spread(place)
     if spread.shortfall == 0 { return }
@@ -72,6 +83,8 @@ fn Plan.cost_per_gain(self, place: Place, spread: Spread, cells: Set<Place>) -> 
 // The cheapest cycle of all may be so narrow that many are needed. So this looks for one that
 // covers the whole shortfall, then half of it, and so on down to 1.
 fn Plan.candidates(self, place: Place, spread: Spread) -> List<Set<Place>> {
+  claim every cells in result { publishes_totals(@grid, cells) }
+
   var found = List<Set<Place>>()
   for direction in Direction.all {
     shift = if direction is :up { spread.up } else { spread.down }
@@ -92,6 +105,8 @@ fn Plan.candidates(self, place: Place, spread: Spread) -> List<Set<Place>> {
 // A later cycle can make an earlier one's cells unnecessary. This publishes each of `extras` that
 // the protected cells can do without, largest first.
 fn Plan.publish_unneeded(edit self, extras: [Place], protected: [Place]) {
+  claim @adds_no_total_to(old self)
+
   var spreads = Map.of(protected, place => (place, @spread(place)))
   for extra in extras.sorted_by(cell => -@grid.at(cell)) {
     trial = Plan(@grid, @hidden.difference(Set.of([extra])), @requirement)

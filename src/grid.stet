@@ -96,6 +96,8 @@ pub fn Grid.corner(self) -> Place { Place { row: @height(), column: @width() } }
 
 // Where each total is, in reading order.
 pub fn Grid.totals(self) -> List<Place> {
+  claim every place: Place { result.has(place) == @has_total(place) }
+
   List.filled_by(@height(), row => @row_end(row))
     + List.filled_by(@width(), column => @column_end(column))
     + [@corner()]

@@ -11,7 +11,7 @@ import ./old_module { PythonFailed }
 import ./ranges { Exposure }
 import ./release { Comparison }
 import ./report
-import ./rules { protects }
+import ./rules { protects, shows_every_total }
 import ./sheet { InvalidTable, Sheet, is_csv_of, to_csv }
 
 // Hides cells of a two-way table so that its small counts can't be recovered from the totals.
@@ -47,20 +47,29 @@ claim never uses Stdout except [io.write_stdout, cli.read, cli.report]
 claim before io.write_stdout(_) { not io.write_stdout called }
 
 // Whatever `release` prints is the table that was chosen for its input and its options, and gives
-// away no small count.
+// away no small count or total. It hides a total only if that's allowed, and nothing less would do.
 claim before io.write_stdout(output) {
   any cli.read<Command>(_, _, _, _, _) returned command {
     if command is :release(options) { is_safe_release(output, options) }
   }
 }
 
-// `release` refuses a table as unsafe only if no choice of hidden cells could protect it.
+// `release` refuses a table as unsafe only if no choice of inner cells could protect it.
 claim before io.report(exit_code, _) {
   if exit_code == 1 {
     any cli.read<Command>(_, _, _, _, _) returned command {
       if command is :release(options) {
         cannot_protect_counts(options) or cannot_protect_flags(options)
       }
+    }
+  }
+}
+
+// With --hide-totals, neither command refuses a table as unsafe.
+claim before io.report(exit_code, _) {
+  if exit_code == 1 {
+    any cli.read<Command>(_, _, _, _, _) returned command {
+      if command is :release(options) | :audit(options) { not options.hide_totals }
     }
   }
 }
@@ -73,6 +82,8 @@ spec fn is_safe_release(output: [u8], options: Options) -> Bool {
       and comparison.safe_table() is some(shown)
       and is_csv_of(output, shown)
       and protects(sheet.fields, shown, options.threshold, options.range)
+      and (shows_every_total(sheet.fields, shown)
+        or options.hide_totals and cannot_be_safe(sheet.grid, comparison.requirement))
   }
 }
 

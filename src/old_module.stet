@@ -2,6 +2,7 @@
 import glue
 import tasks
 import ./grid { Count, Grid, Place }
+import ./ranges { publishes_totals }
 
 pub port OldModule {
   flag_sensitive(counts: [List<Count>], threshold: Count) readonly -> List<Place>
@@ -24,6 +25,8 @@ pub spec fn has_small_counts(cells: Set<Place>, grid: Grid, threshold: Count) ->
 pub fn sensitive_cells(grid: Grid, threshold: Count) -> Set<Place> {
   // Whatever Python answers, no small count is left out.
   claim if succeeds { has_small_counts(result, grid, threshold) }
+
+  claim if succeeds { publishes_totals(grid, result) }
 
   // The result is just what Python flagged, so there's none if Python failed.
   claim if succeeds {
@@ -55,6 +58,8 @@ fn misses_small_count(flagged: Set<Place>, grid: Grid, threshold: Count) -> Bool
 }
 
 pub fn rectangles(grid: Grid, sensitive: Set<Place>, required_range: Count) -> Set<Place> {
+  claim if succeeds { publishes_totals(grid, result) }
+
   // The result is just what Python hid, so there's none if Python failed.
   claim if succeeds {
     any OldModule.hide_rectangles(counts, cells, asked) returned hidden {

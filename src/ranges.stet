@@ -159,8 +159,14 @@ fn count_after(grid: Grid, hidden: Set<Place>, place: Place, shift: Shift) -> Si
 }
 
 fn changes_published_total(grid: Grid, hidden: Set<Place>, guess: [List<Size>]) -> Bool {
+  claim if has_same_shape(grid, guess) { result == not keeps_totals(grid, hidden, guess) }
+
   row_sums = guess.map(line => line.sum())
   for row, total in grid.row_totals {
+    invariant every above in 0..row {
+      hidden.has(grid.row_end(above)) or guess[above].sum() == grid.row_totals[above]
+    }
+
     if row_sums[row] != total and not hidden.has(grid.row_end(row)) { return true }
   }
 
@@ -175,6 +181,11 @@ fn changes_published_total(grid: Grid, hidden: Set<Place>, guess: [List<Size>]) 
 
 // A guess's count for an inner cell, or what it adds up to for a total.
 fn count_in(grid: Grid, guess: [List<Size>], place: Place) -> Int {
+  require grid.has(place) or grid.has_total(place)
+  claim if has_same_shape(grid, guess) {
+    result == value_at(guess, grid.width(), place.row, place.column)
+  }
+
   if place == grid.corner() { return guess.sum(line => line.sum()) }
   if place.row == grid.height() { return guess.sum(line => line[place.column]) }
   if place.column == grid.width() { guess[place.row].sum() } else { guess[place.row][place.column] }

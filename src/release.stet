@@ -1,11 +1,14 @@
 // Runs both methods on a table, and gives out only a table that passed its audit.
 part proofs/release
 
-import ./audit { Audit, Requirement, cannot_be_safe, choose, is_exposed_by_totals, is_safe }
+import ./audit {
+  Audit, Requirement, cannot_be_safe, choose, is_exposed_by_totals, is_safe, is_small_total,
+}
 import ./cycles { cycles }
 import ./grid { Count }
 import ./old_module
-import ./rules { protects }
+import ./ranges { publishes_totals }
+import ./rules { protects, shows_every_total }
 import ./sheet { Sheet }
 
 pub type Comparison {
@@ -14,10 +17,21 @@ pub type Comparison {
   pub readonly audits: List<Audit>,
 }
   claim old_module.has_small_counts(@requirement.sensitive, @sheet.grid, @requirement.threshold)
+  claim if @requirement.may_hide_totals {
+    has_small_totals(@sheet.grid, @requirement) and cannot_be_safe(@sheet.grid, @requirement)
+  } else {
+    every audit in @audits { publishes_totals(@sheet.grid, audit.hidden) }
+  }
   claim every audit in @audits {
     if audit.passed() { is_safe(@sheet.grid, @requirement, audit.hidden) }
   }
   claim @audits.any(audit => audit.passed()) or cannot_be_safe(@sheet.grid, @requirement)
+
+spec fn has_small_totals(grid: Grid, requirement: Requirement) -> Bool {
+  every place: Place {
+    if is_small_total(grid, place, requirement.threshold) { requirement.sensitive.has(place) }
+  }
+}
 
 pub fn Comparison.of(
   sheet: Sheet,
@@ -36,13 +50,29 @@ pub fn Comparison.of(
     any old_module.sensitive_cells(grid, asked) returned flags {
       identical(grid, sheet.grid)
         and asked == threshold
-        and identical(result.requirement.sensitive, flags)
+        and if result.requirement.may_hide_totals {
+          every place: Place {
+            result.requirement.sensitive.has(place)
+              == (flags.has(place) or is_small_total(grid, place, threshold))
+          }
+        } else {
+          identical(result.requirement.sensitive, flags)
+        }
     }
   }
 
+  // Totals may be hidden only with the option, and if the flagged cells can't be protected
+  // otherwise.
+  claim if succeeds and result.requirement.may_hide_totals {
+    hide_totals and any old_module.sensitive_cells(_, _) returned flags {
+      cannot_be_safe(sheet.grid, Requirement { sensitive: flags, threshold, range })
+    }
+  }
+
+  claim if succeeds and hide_totals { result.audits.any(audit => audit.passed()) }
+
   // Each method's cells are audited. The cycles come first, so that they win a tie.
   claim if succeeds {
-    flags = result.requirement.sensitive
     result.audits is [first, second]
       and identical(
         first,
@@ -50,9 +80,17 @@ pub fn Comparison.of(
       )
       and any old_module.rectangles(grid, cells, asked) returned hidden {
         identical(grid, sheet.grid)
-          and identical(cells, flags)
+          and any old_module.sensitive_cells(_, _) returned flags { identical(cells, flags) }
           and asked == range
-          and identical(second, Audit.of(sheet.grid, result.requirement, :rectangles, hidden))
+          and identical(
+            second,
+            Audit.of(
+              sheet.grid,
+              result.requirement,
+              :rectangles,
+              hidden.union(result.requirement.sensitive.difference(cells)),
+            ),
+          )
       }
   }
 
@@ -92,9 +130,13 @@ pub fn Comparison.safe_table(self) -> List<List<Text>>? {
       and @sheet.is_shown_as(fields, chosen.hidden)
   }
 
-  // Its reader can't see or narrow down any small count.
+  // Its reader can't see or narrow down any small count or total.
   claim if result is some(fields) {
     protects(@sheet.fields, fields, @requirement.threshold, @requirement.range)
+  }
+
+  claim if result is some(fields) and not @requirement.may_hide_totals {
+    shows_every_total(@sheet.fields, fields)
   }
 
   chosen = try choose(@audits)

@@ -2,8 +2,8 @@
 part of release
 
 import ../grid { Grid, Place }
-import ../ranges { Range, is_possible, is_reached, widest_range }
-import ../rules { could_reach, fits, is_uncertain }
+import ../ranges { Range, could_be, is_possible, is_reached, widest_range }
+import ../rules { could_hold, could_reach, fits, is_uncertain }
 
 proof fn safe_cells_protect(
   sheet: Sheet,
@@ -13,12 +13,19 @@ proof fn safe_cells_protect(
 ) {
   require sheet.is_shown_as(shown, hidden), is_safe(sheet.grid, requirement, hidden)
   require old_module.has_small_counts(requirement.sensitive, sheet.grid, requirement.threshold)
+  require if requirement.may_hide_totals {
+    has_small_totals(sheet.grid, requirement)
+  } else {
+    publishes_totals(sheet.grid, hidden)
+  }
+
   claim protects(sheet.fields, shown, requirement.threshold, requirement.range)
 
-  no_total_is_small(sheet.grid, requirement, hidden)
-  prove every row in 1..sheet.grid.height() + 1 {
-    every column in 1..sheet.grid.width() + 1 {
-      if 1 <= sheet.grid.counts[row - 1][column - 1] < requirement.threshold {
+  if not requirement.may_hide_totals { no_total_is_small(sheet.grid, requirement, hidden) }
+  prove has_small_totals(sheet.grid, requirement)
+  prove every row in 1..sheet.grid.height() + 2 {
+    every column in 1..sheet.grid.width() + 2 {
+      if 1 <= sheet.grid.at(Place { row: row - 1, column: column - 1 }) < requirement.threshold {
         shown[row][column] == "S"
           and is_uncertain(shown, row - 1, column - 1, requirement.range)
           and could_reach(shown, row - 1, column - 1, requirement.threshold)
@@ -45,14 +52,20 @@ proof fn sensitive_cell_is_uncertain(
   claim could_reach(shown, place.row, place.column, requirement.threshold)
 
   // The two tables that the audit built fit what the reader sees, as any possible table does.
-  prove every guess: List<List<Count>> {
+  prove every guess: List<List<Size>> {
     if is_possible(sheet.grid, hidden, guess) { fits(guess, shown) }
+  }
+
+  prove every count: Size {
+    if could_be(sheet.grid, hidden, place, count) {
+      could_hold(shown, place.row, place.column, count)
+    }
   }
 }
 
-// A small total would include a small count, which couldn't reach the threshold.
+// A small total that's published would keep a small count in it from reaching the threshold.
 proof fn no_total_is_small(grid: Grid, requirement: Requirement, hidden: Set<Place>) {
-  require is_safe(grid, requirement, hidden)
+  require is_safe(grid, requirement, hidden), publishes_totals(grid, hidden)
   require old_module.has_small_counts(requirement.sensitive, grid, requirement.threshold)
   claim every total in grid.row_totals { total == 0 or total >= requirement.threshold }
   claim every total in grid.column_totals { total == 0 or total >= requirement.threshold }
@@ -76,11 +89,11 @@ proof fn totals_reach_threshold(
   hidden: Set<Place>,
   place: Place,
 ) {
-  require is_safe(grid, requirement, hidden)
+  require is_safe(grid, requirement, hidden), publishes_totals(grid, hidden)
   require old_module.has_small_counts(requirement.sensitive, grid, requirement.threshold)
   require grid.has(place), grid.at(place) > 0
   claim grid.row_totals[place.row] >= requirement.threshold
   claim grid.column_totals[place.column] >= requirement.threshold
 
-  prove widest_range(grid, place).meets(requirement.threshold, requirement.range)
+  prove widest_range(grid, place).high is some(high) and high >= requirement.threshold
 }
