@@ -350,8 +350,10 @@ test "with --hide-totals, small totals are hidden, and any that they need" with 
   (command, input, output) = each(
     (
       "release --hide-totals",
-      "Area,Bus,Bicycle,Total\nHaast,3,0,3\nGreymouth,200,300,500\nHokitika,20,30,50\nRoss,0,0,0\nTotal,223,330,553\n",
-      "Area,Bus,Bicycle,Total\nHaast,S,0,S\nGreymouth,200,300,500\nHokitika,S,30,S\nRoss,0,0,0\nTotal,223,330,553\n",
+      "Area,Bus,Bicycle,Total\nHaast,3,0,3\nGreymouth,200,300,500\nHokitika,20,30,50\n"
+        + "Ross,0,0,0\nTotal,223,330,553\n",
+      "Area,Bus,Bicycle,Total\nHaast,S,0,S\nGreymouth,200,300,500\nHokitika,S,30,S\n"
+        + "Ross,0,0,0\nTotal,223,330,553\n",
     ),
     (
       "release --hide-totals",

@@ -3,6 +3,7 @@
 import collections
 import csv
 import os
+import random
 import subprocess
 
 
@@ -16,9 +17,9 @@ def run(arguments, text=None, exit_code=0, seconds=None):
 def units_around(blanks, cell, start, finish, limit):
     """How many single units, up to `limit`, can go from one end of `cell` to the other."""
     room = collections.defaultdict(dict)
-    for (row, column), count in blanks.items():
-        if (row, column) != cell:
-            room[row][column], room[column][row] = limit, count
+    for (tail, head), count in blanks.items():
+        if (tail, head) != cell:
+            room[tail][head], room[head][tail] = limit, count
 
     for units in range(limit):
         previous, queue = {start: None}, collections.deque([start])
@@ -39,30 +40,55 @@ def units_around(blanks, cell, start, finish, limit):
     return limit
 
 
-def check(rows, columns, required_range, threshold=6):
-    table = run(f"invent --rows {rows} --columns {columns}")
-    original = csv.reader(table.splitlines())
-    options = f"--range {required_range} --threshold {threshold}"
+def attack(table, required_range, threshold, more_options=""):
+    """Releases a table, checks that it's safe, and returns the totals that were hidden."""
+    original = list(csv.reader(table.splitlines()))
+    options = f"--range {required_range} --threshold {threshold} {more_options}"
     released = csv.reader(run(f"release {options}", table).splitlines())
 
-    blanks = {}
+    # A blank is an edge, in the direction that raises it. Flow enters a row by its total, and
+    # leaves a column by its total.
+    blanks, hidden_totals = {}, []
     for row, lines in enumerate(zip(original, released, strict=True)):
         for column, (before, after) in enumerate(zip(*lines, strict=True)):
-            is_count = 1 <= row <= rows and 1 <= column <= columns
-            if is_count and after == "S":
-                blanks[f"row {row}", f"column {column}"] = int(before)
+            is_number = row > 0 and column > 0
+            if is_number and after == "S":
+                in_last_row, in_last_column = row == len(original) - 1, column == len(lines[0]) - 1
+                ends = f"row {row}", f"column {column}"
+                blanks[ends if in_last_row == in_last_column else ends[::-1]] = int(before)
+                if in_last_row or in_last_column:
+                    hidden_totals.append(int(before))
             else:
                 assert after == before, f"{row}, {column} changed"
-                assert not (is_count and 1 <= int(before) < threshold), f"{row}, {column} is shown"
+                assert not (is_number and 1 <= int(before) < threshold), f"{row}, {column} is shown"
 
     sensitive = {cell: count for cell, count in blanks.items() if 1 <= count < threshold}
     assert sensitive
     for cell, count in sensitive.items():
-        row, column = cell
-        down = units_around(blanks, cell, row, column, count)
-        up = units_around(blanks, cell, column, row, max(required_range, threshold))
+        tail, head = cell
+        down = units_around(blanks, cell, tail, head, count)
+        up = units_around(blanks, cell, head, tail, max(required_range, threshold))
         assert down + up >= required_range, f"{cell} is exposed"
         assert count + up >= threshold, f"{cell} is known to be small"
+    return hidden_totals
+
+
+def check(rows, columns, required_range, threshold=6):
+    assert attack(run(f"invent --rows {rows} --columns {columns}"), required_range, threshold) == []
+
+
+def check_tiny_areas(rows, columns, areas, extra_totals, required_range=5, threshold=6):
+    header, *lines, _ = run(f"invent --rows {rows} --columns {columns}").splitlines()
+    counts = [[int(field) for field in line.split(",")[1:-1]] for line in lines]
+    rng = random.Random(1)
+    for _ in range(areas):
+        people = rng.choices(range(columns), k=rng.randint(1, 5))
+        counts.insert(rng.randrange(rows), [people.count(column) for column in range(columns)])
+    counts.append([sum(column) for column in zip(*counts)])
+    table = "\n".join([header, *(",".join(map(str, ["x", *row, sum(row)])) for row in counts)])
+
+    hidden_totals = attack(table, required_range, threshold, "--hide-totals")
+    assert len(hidden_totals) == areas + extra_totals, hidden_totals
 
 
 def check_refused(rows, columns, required_range, threshold):
@@ -85,6 +111,8 @@ check(rows=100, columns=100, required_range=5)
 check(rows=600, columns=20, required_range=5)
 check(rows=200, columns=12, required_range=1, threshold=20)
 check(rows=30, columns=30, required_range=150, threshold=20)
+check_tiny_areas(rows=67, columns=20, areas=1, extra_totals=1)
+check_tiny_areas(rows=600, columns=20, areas=36, extra_totals=0)
 check_refused(rows=30, columns=12, required_range=150, threshold=20)
 check_refused(rows=2400, columns=20, required_range=1000, threshold=6)
 check_refused(rows=2400, columns=20, required_range=5, threshold=1000)
