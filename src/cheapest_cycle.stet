@@ -53,6 +53,10 @@ fn search(grid: Grid, hidden: Set<Place>, goal: Goal) -> List<Route?> {
 
     is_row = node < first_column_node(grid)
     for across in 0..=(if is_row { grid.width() } else { grid.height() }) {
+      // Most nodes have a route that even a free cell can't beat, so the cell needn't be looked up.
+      next = if is_row { first_column_node(grid) + across } else { across }
+      if routes[next] is some(known) and known.cost <= spent { continue }
+
       cell = if is_row {
         Place { row: node, column: across }
       } else {
@@ -64,7 +68,6 @@ fn search(grid: Grid, hidden: Set<Place>, goal: Goal) -> List<Route?> {
       direction = direction_across(grid, cell, is_from_row: is_row)
       if cell == goal.place or not goal.has_room(grid, cell, direction) { continue }
 
-      (_, next) = ends(grid, cell, direction)
       cost = if hidden.has(cell) { spent } else { (spent.0 + 1, spent.1 + grid.at(cell)) }
       if routes[next] is some(known) and known.cost <= cost { continue }
       routes[next] = Route { cost, previous: node, cell }

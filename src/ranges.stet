@@ -170,13 +170,28 @@ fn changes_published_total(grid: Grid, hidden: Set<Place>, guess: [List<Size>]) 
     if row_sums[row] != total and not hidden.has(grid.row_end(row)) { return true }
   }
 
+  column_sums = add_columns(guess, grid.width())
   for column, total in grid.column_totals {
-    if guess.sum(line => line[column]) != total and not hidden.has(grid.column_end(column)) {
-      return true
-    }
+    if column_sums[column] != total and not hidden.has(grid.column_end(column)) { return true }
   }
 
   row_sums.sum() != grid.grand_total and not hidden.has(grid.corner())
+}
+
+// This goes a row at a time, since going down each column is slow in a large table.
+fn add_columns(guess: [List<Size>], width: Size) -> List<Int> {
+  require every line in guess { line.size == width }
+  claim result.size == width
+  claim every column, sum in result { sum == guess.sum(line => line[column]) }
+
+  var sums = List.filled(width, 0)
+  for row, counts in guess {
+    invariant every column, sum in sums { sum == guess[..row].sum(line => line[column]) }
+
+    for column, edit sum in sums { sum += counts[column] }
+  }
+
+  sums
 }
 
 // A guess's count for an inner cell, or what it adds up to for a total.
