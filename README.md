@@ -41,7 +41,7 @@ the hidden cells, and `audit` prints their true counts.
 - Hiding less means fewer cells, and then a smaller sum of hidden counts.
 - If a small count's totals are so tight that nothing could protect it, `release` names the cell and
   stops before it tries either method. `audit` lists all such cells. That rules out any table with a
-  total from 1 to just below the threshold.
+  total from 1 to just below the threshold, unless you give `--hide-totals`.
 - The exit code is 1 if no table is safe, 2 for a bad table or option, and 3 if Python or the output
   failed. It's also 2 if Python can't start at all, as when tmp/main.foreign is missing.
 
@@ -59,6 +59,37 @@ square of the table's size, and with the number of sensitive cells. On four core
 
 A range that's well above most counts is slower still, and can take minutes.
 
+## Hiding totals
+With `--hide-totals`, `release` and `audit` may hide any total too, so no table is refused as unsafe.
+Without it, the three people in Haast would stop this one.
+
+    $ tmp/main release --hide-totals examples/west_coast.csv
+    2 sensitive cells, required range 5
+    method      hidden cells  their sum  audit
+    cycles                 4         76  passed, chosen
+    rectangles             5          6  failed, 2 exposed
+    Area,Bus,Bicycle,Total
+    Haast,S,0,S
+    Greymouth,200,300,500
+    Hokitika,S,30,S
+    Ross,0,0,0
+    Total,223,330,553
+
+**A hidden total protects nothing if it's published elsewhere.** Anyone who can look up Hokitika's 50
+gets Haast's 3 by subtraction.
+
+- The input still gives every total, and has to add up.
+- A table that can be released without the option gets the same output and summary with it.
+- A total from 1 to just below the threshold is sensitive, and is protected as any such cell is.
+- The cycles hide another total only where no number of inner cells would do, and the grand total only
+  as a last resort. If one other is enough, it's the smallest that will do. If it takes more, they
+  look for few and then small ones, but may not find the best.
+- The old module is given no totals. The rectangles are its cells and the sensitive totals.
+- A total counts as a cell in the summary, in the choice of a method and in `audit`'s list. Where
+  nothing bounds a cell, its `high` is `unbounded`, and it meets any range and threshold.
+
+Adding 40 tiny areas to the 2,400 × 20 table with 4,000 sensitive cells hardly changes its time.
+
 ## Before you publish
 "Possible" means possible to a reader who has just the one released table, and knows that no count is
 negative. **A reader who knows more can sometimes recover a count exactly.** The program does nothing
@@ -72,7 +103,9 @@ about these limits, so check them yourself.
   is hidden to protect a 2, anyone who knows that children don't drive gets the 2 by subtraction.
 - **Subtotals aren't recognized.** Leave them out, and don't publish them elsewhere. A table whose
   totals count them again is accepted, and `x,S,50,52,S,113` gives away a 2 if 52 is a subtotal.
-- **Totals are always published.** If a total is itself confidential, don't release the table.
+- **Only a small total is treated as confidential.** If another is, don't release the table.
+- **A hidden total may be published elsewhere,** as an area's population often is. Check the extra
+  totals as well as the small ones.
 - **Cells are protected one at a time.** In `x,S,S,6` either count could be 6, but a reader can see
   that they aren't both.
 - **Tables have to hold counts.** A sum of dollars can give away one large contributor, and nothing
@@ -81,21 +114,24 @@ about these limits, so check them yourself.
 ## How far to trust it
 **Proved,** from the parsed options and the bytes that `release` reads to the bytes that it prints.
 The claim is in src/main.stet, and src/rules.stet says what it means for a reader.
-- The output is one CSV table. Every label, total and published cell is exactly the input's text,
-  and every other cell is an S.
+- The output is one CSV table. Every label, and every published cell and total, is exactly the
+  input's text. Every other field is an S.
+- No total is hidden without `--hide-totals`, or if any choice of inner cells could protect the table.
 - The audits are of the numbers that the input spells, under the given `--threshold` and `--range`.
-- Before a table is printed, both methods' cells are audited against every cell that Python flagged.
+- Before a table is printed, both methods' cells are audited against every cell that Python flagged,
+  and every small total.
 - Only a result that passed is printed. No table is printed if neither passed, or if Python failed.
 - No result that passed hides fewer cells than the printed one, or as many with a smaller sum.
 - A command exits with 0 only if its output was written.
 
 **Checked on every run,** with a proof that the check can't be skipped, and means this much:
 - Every count from 1 to just below the threshold, apart from the totals, is flagged, and every
-  flagged cell is hidden.
+  flagged cell is hidden. So is every total from 1 to just below the threshold.
 - For each, two tables fit all that's printed, and differ there by at least the required range. In
   one, the count there is at least the threshold. The audit builds both and adds them up.
 - No count or total that's printed is from 1 to just below the threshold.
-- `release` refuses a table as unsafe only if no choice of hidden cells could protect it.
+- `release` refuses a table as unsafe only if no choice of inner cells could protect it. With
+  `--hide-totals`, neither command does.
 
 If Python misses a count, the run exits with 3. A wrong table from the audit, or a needless refusal,
 is a panic (exit code 101). Either way, no table is printed.
@@ -105,7 +141,9 @@ is a panic (exit code 101). Either way, no table is printed.
 - Python flags nothing but the small counts, and finds the cheapest rectangles.
 - The audit's ranges are the widest possible, so that a result that's safe passes, and every count
   inside one is possible too. That's compared with trying every way to fill in small tables.
+  An `unbounded` cell is checked on every run to span 4,294,967,295. That it has no bound is tested.
 - The cycles protect a table whenever any choice of cells could, and each extra blank is needed.
+- Which extra totals are hidden, and that `--hide-totals` changes nothing where it isn't needed.
 - Parsing the options, their defaults, the other exit codes, the summary, which cell a refusal names
   and why, what `audit` prints, and `invent`.
 
