@@ -11,6 +11,7 @@ pub data Requirement {
   threshold: Count,
   range: Count,
   may_hide_totals: Bool = false,
+  kept_rows: Set<Size> = Set(),  // these have to be published in full
 }
 
 pub fn Requirement.is_met_by(self, range: Range) -> Bool {

@@ -4,8 +4,15 @@
 import ./blanks { Direction, Shift, direction_across, ends, first_column_node, node_count }
 import ./grid { Grid, Place }
 
-// The cycle has to move the cell by `amount`, on top of the move that `shift` has already made.
-pub data Goal { place: Place, direction: Direction, amount: Int, shift: read Shift }
+// The cycle has to move the cell by `amount`, on top of the move that `shift` has already made, and
+// to stay out of the kept rows.
+pub data Goal {
+  place: Place,
+  direction: Direction,
+  amount: Int,
+  shift: read Shift,
+  kept_rows: read Set<Size>,
+}
 
 // The number of cells that have to be hidden, and then the sum of their counts.
 type Cost = (Int, Int)
@@ -70,6 +77,8 @@ fn search(grid: Grid, hidden: Set<Place>, goal: Goal) -> List<Route?> {
 
       cost = if hidden.has(cell) { spent } else { (spent.0 + 1, spent.1 + grid.at(cell)) }
       if routes[next] is some(known) and known.cost <= cost { continue }
+      if goal.kept_rows.has(cell.row) { continue }
+
       routes[next] = Route { cost, previous: node, cell }
       queue.push((cost, next), (a, b) => a < b)
     }

@@ -18,8 +18,9 @@ pub fn cycles(grid: Grid, requirement: Requirement) -> Set<Place> {
   if requirement.may_hide_totals { hidden.extend(extra_totals(grid, requirement)) }
 
   var plan = Plan(grid, hidden, requirement)
+  rest = grid.emptying(requirement.kept_rows)
   protectable = sensitive.keys().filter(place => {
-    requirement.may_hide_totals or requirement.is_met_by(widest_range(grid, place))
+    requirement.may_hide_totals or requirement.is_met_by(widest_range(rest, place))
   })
 
   for place in protectable { plan.protect(place) }
@@ -90,7 +91,7 @@ fn Plan.candidates(self, place: Place, spread: Spread) -> List<Set<Place>> {
     shift = if direction is :up { spread.up } else { spread.down }
     var amount = if direction is :up { spread.shortfall } else { spread.down_shortfall }
     while amount > 0 {
-      goal = Goal { place, direction, amount, shift }
+      goal = Goal { place, direction, amount, shift, kept_rows: @requirement.kept_rows }
       if cheapest_cycle.cells_to_hide(@grid, @hidden, goal) is some(cells) {
         found.push_unique(cells)
       }

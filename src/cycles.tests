@@ -1,7 +1,9 @@
 import random
 import ./grid { Count, max_count }
 import ./ranges { possible_ranges }
-import ./samples { marked, places, protecting_small, random_grid, uneven_grid }
+import ./samples {
+  marked, outside, places, protecting_small, random_grid, random_kept_rows, uneven_grid,
+}
 
 fn protecting(picture: Str, range: Count, threshold: Count = 6) -> Requirement {
   Requirement { sensitive: marked(picture), threshold, range }
@@ -115,5 +117,33 @@ test "if totals may be hidden, every cell is protected and every extra blank is 
   for extra in extras {
     fewer = hidden.difference(Set.of([extra]))
     expect protected_cells(grid, fewer, requirement) != requirement.sensitive
+  }
+}
+
+test "a cycle goes around a kept row, even if that hides more" {
+  grid = Grid.of([[2, 50], [60, 70], [6, 0], [6, 0]])
+  requirement = protecting("x", range: 12)
+  expect cycles(grid, requirement) == marked("xx xx")
+  expect cycles(grid, Requirement { ..requirement, kept_rows: Set.of([1]) })
+    == marked("xx .. xx xx")
+}
+
+test "a cell is protected without the kept rows whenever all the others could do it" (seed: u32) {
+  var rng = random.new(seed)
+  grid = random_grid(edit rng, max_side: 6, largest: 12)
+  sensitive = Set.of(rng.sample(places(grid), rng.between(1, 3)))
+  requirement = Requirement {
+    sensitive,
+    range: Count(rng.between(1, 15)),
+    threshold: Count(rng.between(0, 20)),
+    kept_rows: random_kept_rows(edit rng, grid, sensitive),
+  }
+
+  allowed = Set.of(outside(requirement.kept_rows, places(grid)))
+  hidden = cycles(grid, requirement)
+  protected = protected_cells(grid, hidden, requirement)
+  expect allowed.has_all(hidden) and protected == protected_cells(grid, allowed, requirement)
+  for extra in hidden.difference(sensitive) {
+    expect protected_cells(grid, hidden.difference(Set.of([extra])), requirement) != protected
   }
 }

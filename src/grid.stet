@@ -70,6 +70,15 @@ pub fn Grid.of(counts: [List<Count>]) -> Grid {
   }
 }
 
+// The table with zeros in these rows. A reader who can see them can subtract them from the totals,
+// and is left with this to work out.
+pub fn Grid.emptying(self, rows: Set<Size>) -> Grid {
+  if rows.is_empty() { return self }
+
+  zeros = List.filled(@width(), Count(0))
+  Grid.of(List.filled_by(@height(), row => if rows.has(row) { zeros } else { @counts[row] }))
+}
+
 pub fn Grid.height(self) -> Size { @row_totals.size }
 pub fn Grid.width(self) -> Size { @column_totals.size }
 

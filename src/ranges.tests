@@ -1,6 +1,6 @@
 import random
 import ./grid { max_count }
-import ./samples { counts_by_trial, marked, places, random_grid }
+import ./samples { counts_by_trial, marked, outside, places, random_grid, random_kept_rows }
 
 fn bounds(counts: [List<Count>], picture: Str) -> Text {
   possible_ranges(Grid.of(counts), marked(picture))
@@ -95,5 +95,14 @@ test "the widest range is the one that hiding every cell gives" (seed: u32) {
   grid = random_grid(edit rng, max_side: 4, largest: each(2, 250_000_000))
   for range in possible_ranges(grid, Set.of(places(grid))) {
     expect widest_range(grid, range.place) == range
+  }
+}
+
+test "with kept rows, the widest range is the one that hiding all the others gives" (seed: u32) {
+  var rng = random.new(seed)
+  grid = random_grid(edit rng, max_side: 4, largest: each(2, 250_000_000))
+  kept_rows = random_kept_rows(edit rng, grid, Set())
+  for range in possible_ranges(grid, Set.of(outside(kept_rows, places(grid)))) {
+    expect widest_range(grid.emptying(kept_rows), range.place) == range
   }
 }

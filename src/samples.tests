@@ -39,6 +39,20 @@ pub fn uneven_grid(edit rng: random.Rng, max_side: Int) -> Grid {
   )
 }
 
+// About half of the rows that have no sensitive cell.
+pub fn random_kept_rows(edit rng: random.Rng, grid: Grid, sensitive: Set<Place>) -> Set<Size> {
+  var rows = Set<Size>()
+  for row in 0..grid.height() {
+    if not sensitive.any(place => place.row == row) and rng.below(2) == 0 { rows.add(row) }
+  }
+
+  rows
+}
+
+pub fn outside(rows: Set<Size>, cells: [Place]) -> List<Place> {
+  cells.filter(place => not rows.has(place.row))
+}
+
 // The inner cells and the totals that are from 1 to just below the threshold.
 pub fn small_cells(grid: Grid, threshold: Int) -> List<Place> {
   (places(grid) + grid.totals()).filter(place => 0 < grid.at(place) < threshold)
