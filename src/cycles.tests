@@ -108,8 +108,13 @@ test "if totals may be hidden, every cell is protected and every extra blank is 
   var rng = random.new(seed)
   grid = uneven_grid(edit rng, max_side: 5)
   range = Count(rng.between(1, each(8, 40, max_count)))
-  requirement = protecting_small(grid, Count(rng.between(2, 10)), range)
+  var requirement = protecting_small(grid, Count(rng.between(2, 10)), range)
+  if each(false, true) {
+    requirement.kept_rows = random_kept_rows(edit rng, grid, requirement.sensitive)
+  }
+
   hidden = cycles(grid, requirement)
+  expect not hidden.any(place => requirement.kept_rows.has(place.row))
   expect protected_cells(grid, hidden, requirement) == requirement.sensitive
 
   extras = hidden.difference(requirement.sensitive)

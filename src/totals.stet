@@ -1,17 +1,20 @@
 // Chooses the extra totals that the cycles hide. Readers value a total more than any number of
-// inner cells, so each choice is judged as if every inner cell were hidden.
+// inner cells, so each choice is judged as if every inner cell outside the kept rows were hidden.
 import ./audit { Requirement }
 import ./grid { Grid, Place }
 import ./margins { Margins }
 
 // Returns the totals to hide besides the sensitive ones.
 pub fn extra_totals(grid: Grid, requirement: Requirement) -> List<Place> {
+  rest = grid.emptying(requirement.kept_rows)
   var search = Search {
     grid,
+    rest,
     requirement,
     settled: grid.totals().filter(total => requirement.sensitive.has(total)),
     candidates: grid.totals()
       .filter(total => total != grid.corner() and not requirement.sensitive.has(total))
+      .filter(total => not requirement.kept_rows.has(total.row))
       .sorted_by(total => grid.at(total)),
     at_risk: requirement.sensitive.keys(),
   }
@@ -27,13 +30,16 @@ pub fn extra_totals(grid: Grid, requirement: Requirement) -> List<Place> {
 
 type Search {
   grid: read Grid,
+  rest: read Grid,  // what's left once the kept rows are subtracted
   requirement: read Requirement,
   settled: List<Place>,     // totals that are hidden whatever is chosen
   candidates: List<Place>,  // totals to choose from, smallest first and then in reading order
   at_risk: List<Place>,     // the sensitive cells that may need them
 }
 
-fn Search.hiding(self, chosen: [Place]) -> Margins { Margins(@grid, @settled + chosen) }
+// A kept row adds nothing to a small total, or it would have a sensitive count. So subtracting it
+// changes no sensitive cell's range.
+fn Search.hiding(self, chosen: [Place]) -> Margins { Margins(@rest, @settled + chosen) }
 
 fn Search.exposed(self, margins: Margins) -> List<Place> {
   @at_risk.filter(place => not @requirement.is_met_by(margins.range(place)))
