@@ -82,6 +82,11 @@ pub fn Grid.emptying(self, rows: Set<Size>) -> Grid {
 pub fn Grid.height(self) -> Size { @row_totals.size }
 pub fn Grid.width(self) -> Size { @column_totals.size }
 
+// The other rows, in order.
+pub fn Grid.rows_except(self, rows: Set<Size>) -> List<Size> {
+  List.filled_by(@height(), row => Size(row)).filter(row => not rows.has(row))
+}
+
 pub fn Grid.at(self, place: Place) -> Count {
   if place.row == @height() {
     if place.column == @width() { @grand_total } else { @column_totals[place.column] }

@@ -37,7 +37,9 @@ pub fn sensitive_cells(grid: Grid, threshold: Count) -> Set<Place> {
     }
   }
 
-  flagged = cells_from(grid, () => OldModule.flag_sensitive(grid.counts, threshold))
+  flagged = Set.of(
+    cells_from(grid.height(), grid.width(), () => OldModule.flag_sensitive(grid.counts, threshold))
+  )
   if misses_small_count(flagged, grid, threshold) {
     fail PythonFailed { reason: "it didn't flag every count below the threshold" }
   }
@@ -57,26 +59,49 @@ fn misses_small_count(flagged: Set<Place>, grid: Grid, threshold: Count) -> Bool
   false
 }
 
-pub fn rectangles(grid: Grid, sensitive: Set<Place>, required_range: Count) -> Set<Place> {
+// The old module knows nothing of kept rows, so it's given a table that has only the others.
+pub fn rectangles(
+  grid: Grid,
+  sensitive: Set<Place>,
+  required_range: Count,
+  kept_rows: Set<Size> = Set(),
+) -> Set<Place> {
+  require every place in sensitive { grid.has(place) and not kept_rows.has(place.row) }
   claim if succeeds { publishes_totals(grid, result) }
 
   // The result is just what Python hid, so there's none if Python failed.
   claim if succeeds {
+    rows = grid.rows_except(kept_rows)
     any OldModule.hide_rectangles(counts, cells, asked) returned hidden {
-      counts == grid.counts
-        and cells == sensitive.keys()
+      counts == rows.map(row => grid.counts[row])
+        and in_whole_table(cells, rows) == sensitive.keys()
         and asked == required_range
-        and every place: Place { result.has(place) == hidden.has(place) }
+        and every place: Place { result.has(place) == in_whole_table(hidden, rows).has(place) }
     }
   }
 
-  cells_from(grid, () => OldModule.hide_rectangles(grid.counts, sensitive.keys(), required_range))
+  rows = grid.rows_except(kept_rows)
+  counts = rows.map(row => grid.counts[row])
+  cells = sensitive.keys()
+    .map(place => Place { ..place, row: rows.partition_point(row => row < place.row) })
+  hidden = cells_from(
+    rows.size,
+    grid.width(),
+    () => OldModule.hide_rectangles(counts, cells, required_range),
+  )
+  Set.of(in_whole_table(hidden, rows))
+}
+
+// Renumbers the cells of a table that has only these rows.
+fn in_whole_table(cells: [Place], rows: [Size]) -> List<Place> {
+  cells.map(cell => Place { ..cell, row: rows[cell.row] })
 }
 
 fn cells_from(
-  grid: Grid,
+  height: Size,
+  width: Size,
   call: concurrent fn() -> List<Place> fails glue.LibraryError,
-) -> Set<Place> {
+) -> List<Place> {
   // The call panics if Python's process dies, or its answer doesn't fit the type.
   places = tasks.isolated(call) catch failure {
     reason = match failure {
@@ -87,9 +112,9 @@ fn cells_from(
     fail PythonFailed { reason }
   }
 
-  if not places.all(place => grid.has(place)) {
+  if not places.all(place => place.row < height and place.column < width) {
     fail PythonFailed { reason: "it named a cell outside the table" }
   }
 
-  Set.of(places)
+  places
 }

@@ -28,6 +28,21 @@ test "a single row has no rectangles" {
   expect rectangles(Grid.of([[1, 40, 10]]), marked("x"), 5) == marked("x")
 }
 
+test "rectangles are picked from the rows that aren't kept" {
+  grid = Grid.of([[6, 6, 6], [2, 50, 7], [8, 90, 9], [60, 70, 80]])
+  expect rectangles(grid, marked("... x"), 5, Set.of([0, 2])) == marked("... x.x ... x.x")
+  expect OldModule.hide_rectangles.calls[0].args.counts == [[2, 50, 7], [60, 70, 80]]
+  expect rectangles(grid, marked("... x"), 5, Set.of([0, 2, 3])) == marked("... x")
+  expect rectangles(grid, Set(), 5, Set.of([0, 1, 2, 3])).is_empty()
+}
+
+test "rectangles that reach past the rows that Python was given are refused" {
+  OldModule.hide_rectangles.answer_next([Place { row: 1, column: 0 }])
+  expect rectangles(Grid.of([[1, 40], [20, 30]]), marked("x"), 5, Set.of([1])) fails PythonFailed {
+    reason: "it named a cell outside the table",
+  }
+}
+
 fn sum_of(grid: Grid, cells: Set<Place>) -> Int { cells.keys().sum(cell => grid.at(cell)) }
 
 test "a cell's rectangle is as cheap as any that trying them all finds" (seed: u32) {
