@@ -1,0 +1,43 @@
+import ./samples { marked }
+
+fn labelled(labels: [Str]) -> Sheet {
+  Sheet.parse("Area,a,b,T\n{labels.map(label => "{label},0,0,0\n").join("")}Total,0,0,0")
+}
+
+fn found(sheet: Sheet, labels: [Str]) -> Set<Size> {
+  rows_labelled(sheet, labels.map(label => copy label.bytes))
+}
+
+test "a row is found by its label, without its quoting" {
+  sheet = labelled(["Ross", " Ross", `"Ōkārito, ""North"""`, ""])
+  expect found(sheet, []).is_empty()
+  expect found(sheet, [" Ross"]) == Set.of([1])
+  expect found(sheet, [`Ōkārito, "North"`, "Ross", "", "Ross"]) == Set.of([0, 2, 3])
+}
+
+test "a label has to be exact, and can't name the header or the last row" {
+  label = each("ross", "Ross ", "Ros", `"Ross"`, "", "Area", "Total")
+  expect found(labelled(["Ross"]), ["Ross", label]) fails CannotKeep {
+    label,
+    reason: "no row has that label between the header and the last row",
+  }
+}
+
+test "a row may share its label with the header or the last row, but not with another" {
+  sheet = labelled(["Ross", "Area", "Total", "Ross"])
+  expect found(sheet, ["Area", "Total"]) == Set.of([1, 2])
+  expect found(sheet, ["Ross"]) fails CannotKeep {
+    label: "Ross",
+    reason: "2 rows have that label between the header and the last row",
+  }
+}
+
+test "the first sensitive count in a kept row is named" {
+  sheet = labelled(["w", "x", "y", "z"])
+  sensitive = marked("x. .. .x xx")
+  check_keepable(sheet, Set.of([1]), place => sensitive.has(place))
+  expect check_keepable(sheet, Set.of([3, 2, 1]), place => sensitive.has(place)) fails CannotKeep {
+    label: "y",
+    reason: `its count in column "b" is sensitive, and has to be hidden`,
+  }
+}
