@@ -35,11 +35,12 @@ pub spec fn cannot_be_safe(grid: Grid, requirement: Requirement) -> Bool {
   }
 }
 
-// Whether the totals alone expose a sensitive cell.
+// Whether the totals and the kept rows alone expose a sensitive cell.
 pub fn is_exposed_by_totals(grid: Grid, requirement: Requirement) -> Bool {
   claim if result { cannot_be_safe(grid, requirement) }
 
-  requirement.sensitive.any(place => not requirement.is_met_by(widest_range(grid, place)))
+  rest = grid.emptying(requirement.kept_rows)
+  requirement.sensitive.any(place => not requirement.is_met_by(widest_range(rest, place)))
 }
 
 pub spec fn is_small_total(grid: Grid, place: Place, threshold: Count) -> Bool {
@@ -84,19 +85,25 @@ pub spec fn has_unprotectable_count(grid: Grid, threshold: Count, range: Count) 
   }
 }
 
-// Finds the first small count that the totals alone expose, and says how they do.
-pub fn exposed_small_count(grid: Grid, threshold: Count, range: Count) -> (Place, Exposure)? {
+// Finds the first small count that the totals and the kept rows alone expose, and says how they do.
+pub fn exposed_small_count(
+  grid: Grid,
+  threshold: Count,
+  range: Count,
+  kept_rows: Set<Size>,
+) -> (Place, Exposure)? {
   claim if result is none {
     totals_leave_room(grid, threshold, range)
   } else {
     has_unprotectable_count(grid, threshold, range)
   }
 
+  rest = grid.emptying(kept_rows)
   for row, counts in grid.counts {
     for column, count in counts {
       place = Place { row, column }
       if 0 < count < threshold
-          and widest_range(grid, place).exposure(threshold, range) is some(exposure) {
+          and widest_range(rest, place).exposure(threshold, range) is some(exposure) {
         return (place, exposure)
       }
     }

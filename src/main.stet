@@ -7,6 +7,7 @@ import ./audit {
 }
 import ./grid { max_count }
 import ./invent { invented_table, max_cells }
+import ./keep { CannotKeep, check_keepable, rows_labelled }
 import ./old_module { PythonFailed }
 import ./ranges { Exposure }
 import ./release { Comparison }
@@ -21,10 +22,11 @@ type Command =
   | invent(Invention)  // print a made-up table
 
 data Options {
-  file: cli.File?,          // CSV, with totals in the last row and column (default: standard input)
+  file: cli.File?,  // CSV, with totals in the last row and column (default: standard input)
   threshold: Positive = 6,  // counts from 1 to N - 1 are sensitive
-  range: Positive = 5,      // a sensitive cell's possible counts must span at least N
-  hide_totals: Bool,        // hide totals too, if nothing less can protect the table
+  range: Positive = 5,  // a sensitive cell's possible counts must span at least N
+  hide_totals: Bool,  // hide totals too, if nothing less can protect the table
+  keep_row: List<cli.AnyText>,  // show the row with this label in full
 }
 
 data Invention {
@@ -36,11 +38,11 @@ data Invention {
 type Positive = Int where 1 <= it <= max_count
 
 Command is cli.Cli
-Options is cli.Cli { file as "TABLE" }
+Options is cli.Cli { file as "TABLE", keep_row as "--keep-row LABEL" }
 Invention is cli.Cli
 
 data NoSafeTable {}
-data ExposedByTotals { row: Text, column: Text, exposure: Exposure }
+data ExposedByTotals { row: Text, column: Text, exposure: Exposure, has_kept_rows: Bool }
 
 // A run prints once at most, and in no other way.
 claim never uses Stdout except [io.write_stdout, cli.read, cli.report]
@@ -75,7 +77,7 @@ claim before io.report(exit_code, _) {
 }
 
 spec fn is_safe_release(output: [u8], options: Options) -> Bool {
-  any Comparison.of(sheet, threshold, range, _) returned comparison {
+  any Comparison.of(sheet, threshold, range, _, _) returned comparison {
     was_read(options.file, sheet.fields)
       and threshold == options.threshold
       and range == options.range
@@ -96,7 +98,7 @@ spec fn cannot_protect_counts(options: Options) -> Bool {
 
 // Python may flag more than the small counts.
 spec fn cannot_protect_flags(options: Options) -> Bool {
-  any Comparison.of(sheet, threshold, range, _) returned comparison {
+  any Comparison.of(sheet, threshold, range, _, _) returned comparison {
     was_read(options.file, sheet.fields)
       and threshold == options.threshold
       and range == options.range
@@ -120,19 +122,21 @@ fn print_release(options: Options) {
   }
 
   // The methods can take minutes, so they aren't run if the totals rule out every result.
-  claim before Comparison.of(searched, _, _, _) {
+  claim before Comparison.of(searched, _, _, _, _) {
     options.hide_totals or totals_leave_room(searched.grid, options.threshold, options.range)
   }
 
   sheet = read_sheet(options.file)
+  kept_rows = rows_to_keep(sheet, options)
   if not options.hide_totals
-      and exposed_small_count(sheet.grid, options.threshold, options.range)
+      and exposed_small_count(sheet.grid, options.threshold, options.range, kept_rows)
         is some((place, exposure)) {
     (row, column) = sheet.labels(place)
-    fail ExposedByTotals { row, column, exposure }
+    fail ExposedByTotals { row, column, exposure, has_kept_rows: not kept_rows.is_empty() }
   }
 
-  comparison = Comparison.of(sheet, options.threshold, options.range, options.hide_totals)
+  comparison =
+    Comparison.of(sheet, options.threshold, options.range, options.hide_totals, kept_rows)
   io.print_error(report.summary(comparison))
   fields = comparison.safe_table() else fail NoSafeTable {}
   io.write_stdout(to_csv(fields))
@@ -140,7 +144,9 @@ fn print_release(options: Options) {
 
 fn print_audit(options: Options) {
   sheet = read_sheet(options.file)
-  comparison = Comparison.of(sheet, options.threshold, options.range, options.hide_totals)
+  kept_rows = rows_to_keep(sheet, options)
+  comparison =
+    Comparison.of(sheet, options.threshold, options.range, options.hide_totals, kept_rows)
   io.print_error(report.summary(comparison))
   io.write_stdout(report.cell_ranges(comparison))
   if choose(comparison.audits) is none { fail NoSafeTable {} }
@@ -153,6 +159,18 @@ fn read_sheet(file: cli.File?) -> Sheet {
 
   text = bytes.utf8() else fail InvalidTable { reason: "the table isn't UTF-8 text" }
   Sheet.parse(text)
+}
+
+// Each label as it was typed.
+fn Options.kept_labels(self) -> List<List<u8>> {
+  @keep_row.map(label => system.raw_name_bytes(label.text()))
+}
+
+// Small counts are looked for now, since `release` may refuse a table before Python flags any.
+fn rows_to_keep(sheet: Sheet, options: Options) -> Set<Size> {
+  rows = rows_labelled(sheet, options.kept_labels())
+  check_keepable(sheet, rows, place => 0 < sheet.grid.at(place) < options.threshold)
+  rows
 }
 
 fn run(command: Command) {
@@ -192,8 +210,10 @@ fn main() -> u8 {
           :below_threshold => "show that {cell} is below the threshold"
         }
 
-        refuse("the totals alone {harm}")
+        culprits = if e.has_kept_rows { "the totals and the kept rows" } else { "the totals alone" }
+        refuse("{culprits} {harm}")
       }
+      CannotKeep(e) => complain(2, "--keep-row \"{e.label}\": {e.reason}")
       InvalidTable(e) => complain(2, e.reason)
       PythonFailed(e) => complain(3, "the Python module failed: {e.reason}")
       io.Error(e) => complain(3, "the output is incomplete: {e}")

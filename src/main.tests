@@ -4,7 +4,9 @@ import random
 import server/scenarios { CommandResult, run_command, write_file }
 import ./grid { Count, Grid, Place }
 import ./old_module { OldModule }
-import ./samples { counts_by_trial, marked, places, random_grid, small_cells, uneven_grid }
+import ./samples {
+  counts_by_trial, marked, outside, places, random_grid, random_kept_rows, small_cells, uneven_grid,
+}
 
 const commuters: Str = embed "../examples/commuters.csv"
 
@@ -295,7 +297,7 @@ test "labels come back as they were" with scenarios {
 fn written(grid: Grid, hidden: Set<Place>) -> Text {
   var text = "{",c".repeat(grid.width())},Total\n"
   for row in 0..=grid.height() {
-    text.add(if row < grid.height() { "r" } else { "Total" })
+    text.add(if row < grid.height() { "r{row}" } else { "Total" })
     for column in 0..=grid.width() {
       place = Place { row, column }
       text.add(if hidden.has(place) { ",S" } else { ",{grid.at(place)}" })
@@ -489,5 +491,180 @@ test "a reader who tries every table can't expose a sensitive total" (seed: u32)
     hidden = blanks_in(outcome.stdout, places(grid) + grid.totals())
     expect outcome.exit_code == 0 and outcome.stdout == written(grid, hidden)
     expect survives_trial(grid, hidden, small_cells(grid, threshold), threshold, range)
+  })
+}
+
+const three_areas =
+  "Area,Bus,Bicycle,Total\nHaast,3,40,43\nHokitika,20,30,50\nGreymouth,200,300,500\n"
+    + "Total,223,370,593\n"
+
+const west_coast: Str = embed "../examples/west_coast.csv"
+
+test "a kept row is shown in full, and others are hidden in its place" with scenarios {
+  header = "Area,Bus,Bicycle,Total"
+  (command, input, output) = each(
+    (
+      "release --keep-row Hokitika",
+      Text(three_areas),
+      "{header}\nHaast,S,S,43\nHokitika,20,30,50\nGreymouth,S,S,500\nTotal,223,370,593\n",
+    ),
+    (
+      "release --keep-row 'Ōkārito, North' --keep-row Hokitika --keep-row Hokitika",
+      "{header}\n\"Ōkārito, North\",12,9,21\nHokitika,20,30,50\nHaast,3,40,43\n"
+        + "Greymouth,200,300,500\nTotal,235,379,614\n",
+      "{header}\n\"Ōkārito, North\",12,9,21\nHokitika,20,30,50\nHaast,S,S,43\n"
+        + "Greymouth,S,S,500\nTotal,235,379,614\n",
+    ),
+    (
+      "release --hide-totals --keep-row Hokitika",
+      Text(west_coast),
+      "{header}\nHaast,S,0,S\nGreymouth,S,300,S\nHokitika,20,30,50\nRoss,0,0,0\nTotal,223,330,553\n",
+    ),
+  )
+
+  with_tool(() => {
+    outcome = run_command(command, input: input)
+    expect outcome.exit_code == 0 and outcome.stdout == output
+  })
+}
+
+test "the audit shows that both methods go around a kept row" with scenarios {
+  with_tool(() => {
+    expect run_command("audit --keep-row Hokitika", input: three_areas) == CommandResult {
+      stdout: """
+        method,row,column,count,low,high,status
+        cycles,Haast,Bus,3,0,43,protected
+        cycles,Haast,Bicycle,40,0,43,extra
+        cycles,Greymouth,Bus,200,160,203,extra
+        cycles,Greymouth,Bicycle,300,297,340,extra
+        rectangles,Haast,Bus,3,0,43,protected
+        rectangles,Haast,Bicycle,40,0,43,extra
+        rectangles,Greymouth,Bus,200,160,203,extra
+        rectangles,Greymouth,Bicycle,300,297,340,extra
+
+        """,
+      stderr: """
+        1 sensitive cell, required range 5
+        method      hidden cells  their sum  audit
+        cycles                 4        543  passed, chosen
+        rectangles             4        543  passed
+
+        """,
+    }
+  })
+}
+
+test "the audit shows that a kept row's total isn't hidden" with scenarios {
+  input = "Area,Bus,Bicycle,Total\nHokitika,20,30,50\nHaast,3,0,3\nGreymouth,200,300,500\n"
+    + "Total,223,330,553\n"
+  with_tool(() => {
+    outcome = run_command("audit --hide-totals --keep-row Hokitika", input: input)
+    expect outcome.exit_code == 0
+    expect outcome.stdout == """
+      method,row,column,count,low,high,status
+      cycles,Haast,Bus,3,0,203,protected
+      cycles,Haast,Total,3,0,203,protected
+      cycles,Greymouth,Bus,200,0,203,extra
+      cycles,Greymouth,Total,500,300,503,extra
+      rectangles,Haast,Bus,3,0,3,exposed
+      rectangles,Haast,Bicycle,0,0,3,extra
+      rectangles,Haast,Total,3,3,3,exposed
+      rectangles,Greymouth,Bus,200,200,203,extra
+      rectangles,Greymouth,Bicycle,300,297,300,extra
+
+      """
+  })
+}
+
+test "a label that doesn't match just one row is a bad option" with scenarios {
+  two_rosses = "Area,Bus,Bicycle,Total\nHaast,3,40,43\nHokitika,20,30,50\nGreymouth,200,300,500\n"
+    + "Ross,12,9,21\nRoss,15,8,23\nTotal,250,387,637\n"
+  (label, input, rows) = each(
+    ("hokitika", Text(three_areas), "no row has"),
+    ("Total", Text(three_areas), "no row has"),
+    ("Ross", two_rosses, "2 rows have"),
+  )
+
+  command = each("release", "audit")
+  with_tool(() => {
+    expect run_command("{command} --keep-row {label}", input: input) == CommandResult {
+      exit_code: 2,
+      stderr: "withhold: --keep-row \"{label}\": {rows} that label between the header and the last row\n",
+    }
+  })
+}
+
+// The last is a character that's escaped in an argument, which is the form that run_command takes.
+test "any label can be named" with scenarios {
+  label = each("", " 15 ", "-x", "--range", "\u{10fe80}")
+  input = ",a,T\n{label},7,7\nT,7,7\n"
+  with_tool(() => {
+    expect run_command("release --keep-row '{system.decode_file_name(label)}'", input: input).stdout
+      == input
+  })
+}
+
+test "a row with a small count can't be kept, whatever else is allowed" with scenarios {
+  command = "{each("release", "audit")} {each("", "--hide-totals")} --keep-row Haast"
+  input = each(Text(three_areas), Text(west_coast))
+  with_tool(() => {
+    expect run_command(command, input: input) == CommandResult {
+      exit_code: 2,
+      stderr: `withhold: --keep-row "Haast": its count in column "Bus" is sensitive, `
+        + "and has to be hidden\n",
+    }
+  })
+}
+
+test "nor can a row in which Python flags a count that isn't small" with scenarios {
+  OldModule.flag_sensitive.answer_next(marked("x. .x").keys())
+  command = "{each("release", "audit")} {each("", "--hide-totals")} --keep-row Hokitika"
+  with_tool(() => {
+    expect run_command(command, input: three_areas) == CommandResult {
+      exit_code: 2,
+      stderr: `withhold: --keep-row "Hokitika": its count in column "Bicycle" is sensitive, `
+        + "and has to be hidden\n",
+    }
+  })
+}
+
+test "a count that only the kept rows could protect is refused, or costs totals" with scenarios {
+  options = "--keep-row Hokitika --keep-row Greymouth"
+  with_tool(() => {
+    expect run_command("release {options}", input: three_areas) == CommandResult {
+      exit_code: 1,
+      stderr: `withhold: the totals and the kept rows leave row "Haast", column "Bus" `
+        + "too little range, so no table can be released; try --hide-totals\n",
+    }
+
+    audited = run_command("audit {options}", input: three_areas)
+    expect audited.exit_code == 1 and audited.stdout.contains("cycles,Haast,Bus,3,3,3,exposed\n")
+    expect run_command("release {options} --hide-totals", input: three_areas).stdout
+      == "Area,Bus,Bicycle,Total\nHaast,S,S,43\nHokitika,20,30,50\nGreymouth,200,300,500\n"
+        + "Total,S,S,593\n"
+  })
+}
+
+test "a reader who tries every table gains nothing from the kept rows" (seed: u32) with scenarios {
+  var rng = random.new(seed)
+  grid = random_grid(edit rng, max_side: 3, largest: 4)
+  threshold = rng.between(2, 3)
+  range = rng.between(1, 4)
+  sensitive = small_cells(grid, threshold)
+  kept_rows = random_kept_rows(edit rng, grid, Set.of(sensitive))
+  command = "release --threshold {threshold} --range {range}"
+    + kept_rows.map(row => " --keep-row r{row}").join("")
+  allowed = Set.of(outside(kept_rows, places(grid)))
+  with_tool(() => {
+    without = run_command(command, input: written(grid, Set()))
+    outcome = run_command("{command} --hide-totals", input: written(grid, Set()))
+    hidden = blanks_in(outcome.stdout, outside(kept_rows, places(grid) + grid.totals()))
+    expect outcome.exit_code == 0 and outcome.stdout == written(grid, hidden)
+    expect survives_trial(grid, hidden, sensitive, threshold, range)
+    if survives_trial(grid, allowed, sensitive, threshold, range) {
+      expect without == outcome and allowed.has_all(hidden)
+    } else {
+      expect without.exit_code == 1 and without.stdout == ""
+    }
   })
 }

@@ -6,6 +6,7 @@ import ./audit {
 }
 import ./cycles { cycles }
 import ./grid { Count }
+import ./keep { check_keepable }
 import ./old_module
 import ./ranges { publishes_totals }
 import ./rules { protects, shows_every_total }
@@ -38,6 +39,7 @@ pub fn Comparison.of(
   threshold: Count,
   range: Count,
   hide_totals: Bool,
+  kept_rows: Set<Size> = Set(),
 ) -> Comparison {
   // The audits are of this table, for the options that were asked for and the old module's flags.
   claim if succeeds {
@@ -78,7 +80,7 @@ pub fn Comparison.of(
         first,
         Audit.of(sheet.grid, result.requirement, :cycles, cycles(sheet.grid, result.requirement)),
       )
-      and any old_module.rectangles(grid, cells, asked) returned hidden {
+      and any old_module.rectangles(grid, cells, asked, _) returned hidden {
         identical(grid, sheet.grid)
           and any old_module.sensitive_cells(_, _) returned flags { identical(cells, flags) }
           and asked == range
@@ -96,13 +98,14 @@ pub fn Comparison.of(
 
   grid = sheet.grid
   flagged = old_module.sensitive_cells(grid, threshold)
-  var requirement = Requirement { sensitive: flagged, threshold, range }
+  check_keepable(sheet, kept_rows, place => flagged.has(place))
+  var requirement = Requirement { sensitive: flagged, threshold, range, kept_rows }
 
   // A small total always exposes a cell, so any other table is treated as it is without the option.
   if hide_totals and is_exposed_by_totals(grid, requirement) { requirement.include_totals(grid) }
 
   sensitive_totals = requirement.sensitive.difference(flagged)
-  corners = old_module.rectangles(grid, flagged, range)
+  corners = old_module.rectangles(grid, flagged, range, kept_rows)
   by_rectangles = Audit.of(grid, requirement, :rectangles, corners.union(sensitive_totals))
   by_cycles = Audit.of(grid, requirement, :cycles, cycles(grid, requirement))
   if not by_cycles.passed()
