@@ -39,7 +39,7 @@ pub spec fn cannot_be_safe(grid: Grid, requirement: Requirement) -> Bool {
 pub fn is_exposed_by_totals(grid: Grid, requirement: Requirement) -> Bool {
   claim if result { cannot_be_safe(grid, requirement) }
 
-  rest = grid.emptying(requirement.kept_rows)
+  rest = grid.emptying(requirement.kept_rows) else grid
   requirement.sensitive.any(place => not requirement.is_met_by(widest_range(rest, place)))
 }
 
@@ -98,7 +98,7 @@ pub fn exposed_small_count(
     has_unprotectable_count(grid, threshold, range)
   }
 
-  rest = grid.emptying(kept_rows)
+  rest = grid.emptying(kept_rows) else grid
   for row, counts in grid.counts {
     for column, count in counts {
       place = Place { row, column }

@@ -18,7 +18,7 @@ pub fn cycles(grid: Grid, requirement: Requirement) -> Set<Place> {
   if requirement.may_hide_totals { hidden.extend(extra_totals(grid, requirement)) }
 
   var plan = Plan(grid, hidden, requirement)
-  rest = grid.emptying(requirement.kept_rows)
+  rest = grid.emptying(requirement.kept_rows) else grid
   protectable = sensitive.keys().filter(place => {
     requirement.may_hide_totals or requirement.is_met_by(widest_range(rest, place))
   })

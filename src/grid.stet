@@ -71,9 +71,10 @@ pub fn Grid.of(counts: [List<Count>]) -> Grid {
 }
 
 // The table with zeros in these rows. A reader who can see them can subtract them from the totals,
-// and is left with this to work out.
-pub fn Grid.emptying(self, rows: Set<Size>) -> Grid {
-  if rows.is_empty() { return self }
+// and is left with this to work out. It's none if there are no such rows, to save copying the
+// table.
+pub fn Grid.emptying(self, rows: Set<Size>) -> Grid? {
+  if rows.is_empty() { return none }
 
   zeros = List.filled(@width(), Count(0))
   Grid.of(List.filled_by(@height(), row => if rows.has(row) { zeros } else { @counts[row] }))

@@ -81,7 +81,9 @@ pub fn rectangles(
   }
 
   rows = grid.rows_except(kept_rows)
-  counts = rows.map(row => grid.counts[row])
+
+  // With no kept rows, this saves copying the table.
+  counts = if kept_rows.is_empty() { grid.counts } else { rows.map(row => grid.counts[row]) }
   cells = sensitive.keys()
     .map(place => Place { ..place, row: rows.partition_point(row => row < place.row) })
   hidden = cells_from(

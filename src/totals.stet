@@ -6,7 +6,7 @@ import ./margins { Margins }
 
 // Returns the totals to hide besides the sensitive ones.
 pub fn extra_totals(grid: Grid, requirement: Requirement) -> List<Place> {
-  rest = grid.emptying(requirement.kept_rows)
+  rest = grid.emptying(requirement.kept_rows) else grid
   var search = Search {
     grid,
     rest,
