@@ -1,6 +1,9 @@
 // Judges each method's hidden cells, and chooses between the methods.
 import ./grid { Count, Grid, Place }
-import ./ranges { Exposure, Range, is_reached, possible_ranges, publishes_totals, widest_range }
+import ./ranges {
+  Exposure, Range, is_reached, possible_ranges, publishes_rows, publishes_totals,
+  ranges_survive_emptying, widest_range,
+}
 
 pub type Method = cycles | rectangles
 
@@ -28,10 +31,12 @@ pub spec fn is_safe(grid: Grid, requirement: Requirement, hidden: Set<Place>) ->
   }
 }
 
-// Whether no choice of inner cells is enough.
+// Whether no choice of inner cells outside the kept rows is enough.
 pub spec fn cannot_be_safe(grid: Grid, requirement: Requirement) -> Bool {
   every hidden: Set<Place> {
-    if publishes_totals(grid, hidden) { not is_safe(grid, requirement, hidden) }
+    if publishes_totals(grid, hidden) and publishes_rows(requirement.kept_rows, hidden) {
+      not is_safe(grid, requirement, hidden)
+    }
   }
 }
 
@@ -40,6 +45,7 @@ pub fn is_exposed_by_totals(grid: Grid, requirement: Requirement) -> Bool {
   claim if result { cannot_be_safe(grid, requirement) }
 
   rest = grid.emptying(requirement.kept_rows) else grid
+  proof ranges_survive_emptying(grid, rest, requirement.kept_rows)
   requirement.sensitive.any(place => not requirement.is_met_by(widest_range(rest, place)))
 }
 
@@ -50,6 +56,7 @@ pub spec fn is_small_total(grid: Grid, place: Place, threshold: Count) -> Bool {
 // Lets totals be hidden, and makes the small ones sensitive.
 pub fn Requirement.include_totals(edit self, grid: Grid) {
   claim @may_hide_totals and @threshold == old @threshold and @range == old @range
+  claim identical(@kept_rows, old @kept_rows)
   claim if cannot_be_safe(grid, old self) { cannot_be_safe(grid, self) }
   claim every place: Place {
     @sensitive.has(place)
@@ -70,12 +77,18 @@ pub spec fn totals_leave_room(grid: Grid, threshold: Count, range: Count) -> Boo
   }
 }
 
-// Whether there's a small count that no choice of inner cells could protect.
-pub spec fn has_unprotectable_count(grid: Grid, threshold: Count, range: Count) -> Bool {
+// Whether there's a small count that no choice of inner cells outside the kept rows could protect.
+pub spec fn has_unprotectable_count(
+  grid: Grid,
+  threshold: Count,
+  range: Count,
+  kept_rows: Set<Size>,
+) -> Bool {
   any place: Place {
     grid.has(place) and 1 <= grid.at(place) < threshold and every hidden: Set<Place> {
       every found: Range {
         if publishes_totals(grid, hidden)
+            and publishes_rows(kept_rows, hidden)
             and found.place == place
             and is_reached(grid, hidden, found) {
           not found.meets(threshold, range)
@@ -93,13 +106,14 @@ pub fn exposed_small_count(
   kept_rows: Set<Size>,
 ) -> (Place, Exposure)? {
   claim if result is none {
-    totals_leave_room(grid, threshold, range)
+    totals_leave_room(grid.emptying(kept_rows) else grid, threshold, range)
   } else {
-    has_unprotectable_count(grid, threshold, range)
+    has_unprotectable_count(grid, threshold, range, kept_rows)
   }
 
   rest = grid.emptying(kept_rows) else grid
-  for row, counts in grid.counts {
+  proof ranges_survive_emptying(grid, rest, kept_rows)
+  for row, counts in rest.counts {
     for column, count in counts {
       place = Place { row, column }
       if 0 < count < threshold

@@ -24,7 +24,7 @@ data Route { cost: Cost, previous: Int, cell: Place }
 pub fn cells_to_hide(grid: Grid, hidden: Set<Place>, goal: Goal) -> Set<Place>? {
   require hidden.has(goal.place)
   claim if result is some(cells) {
-    every cell in cells { grid.has(cell) }
+    every cell in cells { grid.has(cell) and not goal.kept_rows.has(cell.row) }
   }
 
   if not goal.has_room(grid, goal.place, goal.direction) { return none }
@@ -45,7 +45,9 @@ pub fn cells_to_hide(grid: Grid, hidden: Set<Place>, goal: Goal) -> Set<Place>? 
 fn search(grid: Grid, hidden: Set<Place>, goal: Goal) -> List<Route?> {
   claim every found in result {
     if found is some(route) {
-      route.cell == goal.place or grid.has(route.cell) or hidden.has(route.cell)
+      hidden.has(route.cell)
+        or route.cell == goal.place
+        or grid.has(route.cell) and not goal.kept_rows.has(route.cell.row)
     }
   }
 

@@ -4,13 +4,18 @@ import ./audit { Requirement }
 import ./blanks { Blanks, Direction, Shift }
 import ./cheapest_cycle { Goal }
 import ./grid { Grid, Place }
-import ./ranges { publishes_totals, widest_range }
+import ./ranges { publishes_rows, publishes_totals, widest_range }
 import ./totals { extra_totals }
 
 // Returns all the cells to hide, including the sensitive ones.
 pub fn cycles(grid: Grid, requirement: Requirement) -> Set<Place> {
   claim if not requirement.may_hide_totals and publishes_totals(grid, requirement.sensitive) {
     publishes_totals(grid, result)
+  }
+
+  claim if publishes_rows(requirement.kept_rows, requirement.sensitive)
+      and not requirement.kept_rows.has(grid.height()) {
+    publishes_rows(requirement.kept_rows, result)
   }
 
   sensitive = requirement.sensitive
@@ -34,9 +39,12 @@ fn Plan.new(grid: Grid, take hidden: Set<Place>, requirement: Requirement) -> Pl
   Plan { grid, blanks: Blanks(grid, hidden), hidden, requirement }
 }
 
-spec fn Plan.adds_no_total_to(self, earlier: Plan) -> Bool {
+spec fn Plan.adds_no_total_or_kept_cell_to(self, earlier: Plan) -> Bool {
   identical(@grid, earlier.grid)
-    and every place in @hidden { @grid.has(place) or earlier.hidden.has(place) }
+    and identical(@requirement, earlier.requirement)
+    and every place in @hidden {
+      earlier.hidden.has(place) or @grid.has(place) and not @requirement.kept_rows.has(place.row)
+    }
 }
 
 // A cell's moves toward being protected.
@@ -60,7 +68,7 @@ fn Plan.spread(self, place: Place) -> Spread {
 
 // Adds cycles until the cell is protected, each time the one that hides least for what it gains.
 fn Plan.protect(edit self, place: Place) {
-  claim @adds_no_total_to(old self)
+  claim @adds_no_total_or_kept_cell_to(old self)
 
   loop {
     spread = @spread(place)
@@ -84,7 +92,9 @@ fn Plan.cost_per_gain(self, place: Place, spread: Spread, cells: Set<Place>) -> 
 // The cheapest cycle of all may be so narrow that many are needed. So this looks for one that
 // covers the whole shortfall, then half of it, and so on down to 1.
 fn Plan.candidates(self, place: Place, spread: Spread) -> List<Set<Place>> {
-  claim every cells in result { publishes_totals(@grid, cells) }
+  claim every cells in result {
+    publishes_totals(@grid, cells) and publishes_rows(@requirement.kept_rows, cells)
+  }
 
   var found = List<Set<Place>>()
   for direction in Direction.all {
@@ -106,7 +116,7 @@ fn Plan.candidates(self, place: Place, spread: Spread) -> List<Set<Place>> {
 // A later cycle can make an earlier one's cells unnecessary. This publishes each of `extras` that
 // the protected cells can do without, largest first.
 fn Plan.publish_unneeded(edit self, extras: [Place], protected: [Place]) {
-  claim @adds_no_total_to(old self)
+  claim @adds_no_total_or_kept_cell_to(old self)
 
   var spreads = Map.of(protected, place => (place, @spread(place)))
   for extra in extras.sorted_by(cell => -@grid.at(cell)) {

@@ -70,10 +70,20 @@ pub fn Grid.of(counts: [List<Count>]) -> Grid {
   }
 }
 
+pub spec fn Grid.is_emptied(self, whole: Grid, rows: Set<Size>) -> Bool {
+  @height() == whole.height() and @width() == whole.width() and every row, line in @counts {
+    every column, count in line {
+      count == if rows.has(row) { 0 } else { whole.counts[row][column] }
+    }
+  }
+}
+
 // The table with zeros in these rows. A reader who can see them can subtract them from the totals,
 // and is left with this to work out. It's none if there are no such rows, to save copying the
 // table.
 pub fn Grid.emptying(self, rows: Set<Size>) -> Grid? {
+  claim if result is some(rest) { rest.is_emptied(self, rows) } else { rows.is_empty() }
+
   if rows.is_empty() { return none }
 
   zeros = List.filled(@width(), Count(0))
@@ -85,6 +95,15 @@ pub fn Grid.width(self) -> Size { @column_totals.size }
 
 // The other rows, in order.
 pub fn Grid.rows_except(self, rows: Set<Size>) -> List<Size> {
+  claim every row: Size { result.has(row) == (row < @height() and not rows.has(row)) }
+  claim every later in 0..result.size {
+    every at in 0..later { result[at] < result[later] }
+  }
+
+  claim if rows.is_empty() {
+    result.size == @height() and every at, row in result { row == at }
+  }
+
   List.filled_by(@height(), row => Size(row)).filter(row => not rows.has(row))
 }
 

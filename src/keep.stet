@@ -1,18 +1,38 @@
 // Finds the rows that --keep-row names, and refuses any that couldn't be shown in full.
-import ./grid { Place }
+import ./grid { Count, Place }
+import ./rules { is_named }
 import ./sheet { Sheet }
 
 pub data CannotKeep { label: Text, reason: Text }
 
+// Whether `rows` are just the rows of counts that have these labels.
+pub spec fn are_named(rows: Set<Size>, sheet: Sheet, labels: [List<u8>]) -> Bool {
+  every row: Size { rows.has(row) == is_named(sheet.fields, row + 1, labels) }
+}
+
+spec fn is_only_match(sheet: Sheet, row: Int, label: [u8]) -> Bool {
+  0 <= row < sheet.grid.height() and every other in 0..sheet.grid.height() {
+    (sheet.fields[other + 1][0].bytes == label) == (other == row)
+  }
+}
+
 pub fn rows_labelled(sheet: Sheet, labels: [List<u8>]) -> Set<Size> {
+  claim if succeeds { are_named(result, sheet, labels) }
+
   var rows = Set<Size>()
   for label in labels { rows.add(row_labelled(sheet, label)) }
   rows
 }
 
 fn row_labelled(sheet: Sheet, label: [u8]) -> Size {
+  claim if succeeds { is_only_match(sheet, result, label) }
+
   var matches = List<Size>()
   for row in 0..sheet.grid.height() {
+    invariant every other: Size {
+      matches.has(other) == (other < row and sheet.fields[other + 1][0].bytes == label)
+    }
+
     if sheet.fields[row + 1][0].bytes == label { matches.push(row) }
   }
 
@@ -25,12 +45,36 @@ fn row_labelled(sheet: Sheet, label: [u8]) -> Size {
   }
 }
 
+spec fn is_keepable(sheet: Sheet, row: Size, threshold: Count, flagged: Set<Place>) -> Bool {
+  every column, count in sheet.grid.counts[row] {
+    not (1 <= count < threshold) and not flagged.has(Place { row, column })
+  }
+}
+
 // A sensitive count has to be hidden, whoever asks for its row.
-pub fn check_keepable(sheet: Sheet, rows: Set<Size>, is_sensitive: fn(Place) -> Bool) {
-  for row in rows.keys().sorted() {
-    for column in 0..sheet.grid.width() {
+pub fn check_keepable(
+  sheet: Sheet,
+  rows: Set<Size>,
+  threshold: Count,
+  flagged: Set<Place> = Set(),
+) {
+  require every row in rows { row < sheet.grid.height() }
+  claim succeeds == every row in rows { is_keepable(sheet, row, threshold, flagged) }
+
+  for row, counts in sheet.grid.counts {
+    invariant every above in 0..row {
+      if rows.has(above) { is_keepable(sheet, above, threshold, flagged) }
+    }
+
+    if not rows.has(row) { continue }
+
+    for column, count in counts {
+      invariant every left in 0..column {
+        not (1 <= counts[left] < threshold) and not flagged.has(Place { row, column: left })
+      }
+
       place = Place { row, column }
-      if is_sensitive(place) {
+      if 0 < count < threshold or flagged.has(place) {
         (label, heading) = sheet.labels(place)
         fail CannotKeep {
           label,

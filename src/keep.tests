@@ -33,10 +33,10 @@ test "a row may share its label with the header or the last row, but not with an
 }
 
 test "the first sensitive count in a kept row is named" {
-  sheet = labelled(["w", "x", "y", "z"])
-  sensitive = marked("x. .. .x xx")
-  check_keepable(sheet, Set.of([1]), place => sensitive.has(place))
-  expect check_keepable(sheet, Set.of([3, 2, 1]), place => sensitive.has(place)) fails CannotKeep {
+  sheet = Sheet.parse(",a,b,T\nw,1,9,10\nx,0,6,6\ny,9,7,16\nz,2,2,4\nT,12,24,36")
+  check_keepable(sheet, Set.of([1]), threshold: 6, flagged: marked("x. .. .x xx"))
+  (threshold, flagged) = each((8, ""), (1, "x. .. .x xx"))
+  expect check_keepable(sheet, Set.of([3, 2]), Count(threshold), marked(flagged)) fails CannotKeep {
     label: "y",
     reason: `its count in column "b" is sensitive, and has to be hidden`,
   }

@@ -7,12 +7,12 @@ import ./audit {
 }
 import ./grid { max_count }
 import ./invent { invented_table, max_cells }
-import ./keep { CannotKeep, check_keepable, rows_labelled }
+import ./keep { CannotKeep, are_named, check_keepable, rows_labelled }
 import ./old_module { PythonFailed }
 import ./ranges { Exposure }
 import ./release { Comparison }
 import ./report
-import ./rules { protects, shows_every_total }
+import ./rules { protects, shows_every_total, shows_named_rows }
 import ./sheet { InvalidTable, Sheet, is_csv_of, to_csv }
 
 // Hides cells of a two-way table so that its small counts can't be recovered from the totals.
@@ -49,14 +49,16 @@ claim never uses Stdout except [io.write_stdout, cli.read, cli.report]
 claim before io.write_stdout(_) { not io.write_stdout called }
 
 // Whatever `release` prints is the table that was chosen for its input and its options, and gives
-// away no small count or total. It hides a total only if that's allowed, and nothing less would do.
+// away no small count or total. It shows each kept row in full. It hides a total only if that's
+// allowed, and nothing less would do.
 claim before io.write_stdout(output) {
   any cli.read<Command>(_, _, _, _, _) returned command {
     if command is :release(options) { is_safe_release(output, options) }
   }
 }
 
-// `release` refuses a table as unsafe only if no choice of inner cells could protect it.
+// `release` refuses a table as unsafe only if no choice of inner cells outside the kept rows could
+// protect it.
 claim before io.report(exit_code, _) {
   if exit_code == 1 {
     any cli.read<Command>(_, _, _, _, _) returned command {
@@ -81,18 +83,21 @@ spec fn is_safe_release(output: [u8], options: Options) -> Bool {
     was_read(options.file, sheet.fields)
       and threshold == options.threshold
       and range == options.range
+      and are_named(comparison.requirement.kept_rows, sheet, options.kept_labels())
       and comparison.safe_table() is some(shown)
       and is_csv_of(output, shown)
       and protects(sheet.fields, shown, options.threshold, options.range)
+      and shows_named_rows(sheet.fields, shown, options.kept_labels())
       and (shows_every_total(sheet.fields, shown)
         or options.hide_totals and cannot_be_safe(sheet.grid, comparison.requirement))
   }
 }
 
 spec fn cannot_protect_counts(options: Options) -> Bool {
-  any Sheet.parse(_) returned sheet {
+  any rows_labelled(sheet, _) returned kept_rows {
     was_read(options.file, sheet.fields)
-      and has_unprotectable_count(sheet.grid, options.threshold, options.range)
+      and are_named(kept_rows, sheet, options.kept_labels())
+      and has_unprotectable_count(sheet.grid, options.threshold, options.range, kept_rows)
   }
 }
 
@@ -102,6 +107,7 @@ spec fn cannot_protect_flags(options: Options) -> Bool {
     was_read(options.file, sheet.fields)
       and threshold == options.threshold
       and range == options.range
+      and are_named(comparison.requirement.kept_rows, sheet, options.kept_labels())
       and cannot_be_safe(sheet.grid, comparison.requirement)
   }
 }
@@ -122,8 +128,13 @@ fn print_release(options: Options) {
   }
 
   // The methods can take minutes, so they aren't run if the totals rule out every result.
-  claim before Comparison.of(searched, _, _, _, _) {
-    options.hide_totals or totals_leave_room(searched.grid, options.threshold, options.range)
+  claim before Comparison.of(searched, _, _, _, kept) {
+    options.hide_totals
+      or totals_leave_room(
+        searched.grid.emptying(kept) else searched.grid,
+        options.threshold,
+        options.range,
+      )
   }
 
   sheet = read_sheet(options.file)
@@ -169,7 +180,7 @@ fn Options.kept_labels(self) -> List<List<u8>> {
 // Small counts are looked for now, since `release` may refuse a table before Python flags any.
 fn rows_to_keep(sheet: Sheet, options: Options) -> Set<Size> {
   rows = rows_labelled(sheet, options.kept_labels())
-  check_keepable(sheet, rows, place => 0 < sheet.grid.at(place) < options.threshold)
+  check_keepable(sheet, rows, options.threshold)
   rows
 }
 

@@ -2,7 +2,7 @@
 import glue
 import tasks
 import ./grid { Count, Grid, Place }
-import ./ranges { publishes_totals }
+import ./ranges { publishes_rows, publishes_totals }
 
 pub port OldModule {
   flag_sensitive(counts: [List<Count>], threshold: Count) readonly -> List<Place>
@@ -67,7 +67,9 @@ pub fn rectangles(
   kept_rows: Set<Size> = Set(),
 ) -> Set<Place> {
   require every place in sensitive { grid.has(place) and not kept_rows.has(place.row) }
-  claim if succeeds { publishes_totals(grid, result) }
+  claim if succeeds {
+    publishes_totals(grid, result) and publishes_rows(kept_rows, result)
+  }
 
   // The result is just what Python hid, so there's none if Python failed.
   claim if succeeds {
@@ -86,6 +88,13 @@ pub fn rectangles(
   counts = if kept_rows.is_empty() { grid.counts } else { rows.map(row => grid.counts[row]) }
   cells = sensitive.keys()
     .map(place => Place { ..place, row: rows.partition_point(row => row < place.row) })
+  prove counts == rows.map(row => grid.counts[row])
+  prove every place in sensitive {
+    rows.has(place.row) and rows.get(rows.partition_point(row => row < place.row)) == place.row
+  }
+
+  prove every cell in cells { cell.row < rows.size }
+  prove in_whole_table(cells, rows) == sensitive.keys()
   hidden = cells_from(
     rows.size,
     grid.width(),
@@ -96,6 +105,8 @@ pub fn rectangles(
 
 // Renumbers the cells of a table that has only these rows.
 fn in_whole_table(cells: [Place], rows: [Size]) -> List<Place> {
+  require every cell in cells { cell.row < rows.size }
+
   cells.map(cell => Place { ..cell, row: rows[cell.row] })
 }
 

@@ -1,4 +1,6 @@
 // What a reader can work out about each hidden cell from the cells and totals that are published.
+part proofs/ranges
+
 import parallel
 import ./blanks { Blanks, Shift }
 import ./grid { Count, Grid, Place, max_count }
@@ -75,6 +77,10 @@ pub spec fn is_reached(grid: Grid, hidden: Set<Place>, range: Range) -> Bool {
 
 pub spec fn publishes_totals(grid: Grid, hidden: Set<Place>) -> Bool {
   every place in hidden { grid.has(place) }
+}
+
+pub spec fn publishes_rows(rows: Set<Size>, hidden: Set<Place>) -> Bool {
+  every place in hidden { not rows.has(place.row) }
 }
 
 // The range that an inner cell would have if only the totals were published.

@@ -8,7 +8,7 @@ import ./cycles { cycles }
 import ./grid { Count }
 import ./keep { check_keepable }
 import ./old_module
-import ./ranges { publishes_totals }
+import ./ranges { publishes_rows, publishes_totals }
 import ./rules { protects, shows_every_total }
 import ./sheet { Sheet }
 
@@ -26,6 +26,7 @@ pub type Comparison {
   claim every audit in @audits {
     if audit.passed() { is_safe(@sheet.grid, @requirement, audit.hidden) }
   }
+  claim every audit in @audits { publishes_rows(@requirement.kept_rows, audit.hidden) }
   claim @audits.any(audit => audit.passed()) or cannot_be_safe(@sheet.grid, @requirement)
 
 spec fn has_small_totals(grid: Grid, requirement: Requirement) -> Bool {
@@ -41,11 +42,14 @@ pub fn Comparison.of(
   hide_totals: Bool,
   kept_rows: Set<Size> = Set(),
 ) -> Comparison {
+  require every row in kept_rows { row < sheet.grid.height() }
+
   // The audits are of this table, for the options that were asked for and the old module's flags.
   claim if succeeds {
     identical(result.sheet, sheet)
       and result.requirement.threshold == threshold
       and result.requirement.range == range
+      and identical(result.requirement.kept_rows, kept_rows)
   }
 
   claim if succeeds {
@@ -67,7 +71,7 @@ pub fn Comparison.of(
   // otherwise.
   claim if succeeds and result.requirement.may_hide_totals {
     hide_totals and any old_module.sensitive_cells(_, _) returned flags {
-      cannot_be_safe(sheet.grid, Requirement { sensitive: flags, threshold, range })
+      cannot_be_safe(sheet.grid, Requirement { sensitive: flags, threshold, range, kept_rows })
     }
   }
 
@@ -80,10 +84,11 @@ pub fn Comparison.of(
         first,
         Audit.of(sheet.grid, result.requirement, :cycles, cycles(sheet.grid, result.requirement)),
       )
-      and any old_module.rectangles(grid, cells, asked, _) returned hidden {
+      and any old_module.rectangles(grid, cells, asked, left_out) returned hidden {
         identical(grid, sheet.grid)
           and any old_module.sensitive_cells(_, _) returned flags { identical(cells, flags) }
           and asked == range
+          and identical(left_out, kept_rows)
           and identical(
             second,
             Audit.of(
@@ -98,12 +103,15 @@ pub fn Comparison.of(
 
   grid = sheet.grid
   flagged = old_module.sensitive_cells(grid, threshold)
-  check_keepable(sheet, kept_rows, place => flagged.has(place))
+  check_keepable(sheet, kept_rows, threshold, flagged)
+  prove publishes_rows(kept_rows, flagged)
+  proof no_kept_total_is_small(grid, kept_rows, threshold, flagged)
   var requirement = Requirement { sensitive: flagged, threshold, range, kept_rows }
 
   // A small total always exposes a cell, so any other table is treated as it is without the option.
   if hide_totals and is_exposed_by_totals(grid, requirement) { requirement.include_totals(grid) }
 
+  prove publishes_rows(kept_rows, requirement.sensitive)
   sensitive_totals = requirement.sensitive.difference(flagged)
   corners = old_module.rectangles(grid, flagged, range, kept_rows)
   by_rectangles = Audit.of(grid, requirement, :rectangles, corners.union(sensitive_totals))
@@ -140,6 +148,12 @@ pub fn Comparison.safe_table(self) -> List<List<Text>>? {
 
   claim if result is some(fields) and not @requirement.may_hide_totals {
     shows_every_total(@sheet.fields, fields)
+  }
+
+  claim if result is some(fields) {
+    every row in @requirement.kept_rows {
+      if row < @sheet.grid.height() { fields[row + 1] == @sheet.fields[row + 1] }
+    }
   }
 
   chosen = try choose(@audits)

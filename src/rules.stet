@@ -18,6 +18,21 @@ pub spec fn shows_every_total(original: [List<Text>], shown: [List<Text>]) -> Bo
   }
 }
 
+// Whether a row between the header and the last row has one of these labels.
+pub spec fn is_named(original: [List<Text>], row: Int, labels: [List<u8>]) -> Bool {
+  0 < row < original.size - 1 and any label in labels { original[row][0].bytes == label }
+}
+
+pub spec fn shows_named_rows(
+  original: [List<Text>],
+  shown: [List<Text>],
+  labels: [List<u8>],
+) -> Bool {
+  shown.size == original.size and every row, line in original {
+    if is_named(original, row, labels) { shown[row] == line }
+  }
+}
+
 // Every small count or total is hidden, and a reader can't narrow it to less than `range`, or tell
 // that it's small. No small count or total is shown.
 pub spec fn protects(

@@ -6,6 +6,10 @@ import ./margins { Margins }
 
 // Returns the totals to hide besides the sensitive ones.
 pub fn extra_totals(grid: Grid, requirement: Requirement) -> List<Place> {
+  claim every total in result {
+    total == grid.corner() or not requirement.kept_rows.has(total.row)
+  }
+
   rest = grid.emptying(requirement.kept_rows) else grid
   var search = Search {
     grid,
@@ -50,6 +54,8 @@ fn Search.protects(self, margins: Margins, cells: [Place]) -> Bool {
 }
 
 fn Search.fewest(self) -> List<Place> {
+  claim every total in result { @candidates.has(total) }
+
   if @completed([]) is some(chosen) { return chosen }
 
   // Large totals give the most room, so publishing the small ones first tends to leave the fewest.
@@ -61,6 +67,10 @@ fn Search.fewest(self) -> List<Place> {
 
 // Returns `chosen` if that's enough, or else adds the smallest total that makes it so, if one does.
 fn Search.completed(self, chosen: [Place]) -> List<Place>? {
+  claim if result is some(totals) {
+    every total in totals { chosen.has(total) or @candidates.has(total) }
+  }
+
   var margins = @hiding(chosen)
   exposed = @exposed(margins)
   if exposed.is_empty() { return chosen }
@@ -77,6 +87,8 @@ fn Search.completed(self, chosen: [Place]) -> List<Place>? {
 
 // Publishes each of `enough` in turn, unless that would expose a cell. Returns those that are left.
 fn Search.needed(self, enough: [Place]) -> List<Place> {
+  claim every total in result { enough.has(total) }
+
   var margins = @hiding(enough)
   for total in enough {
     margins.publish(total)
@@ -88,6 +100,8 @@ fn Search.needed(self, enough: [Place]) -> List<Place> {
 
 // Swaps each of `enough` for the smallest total that can take its place, largest first.
 fn Search.shrunk(self, enough: [Place]) -> List<Place> {
+  claim every total in result { enough.has(total) or @candidates.has(total) }
+
   var chosen = copy enough
   for total in enough.sorted_by(each => -@grid.at(each)) {
     chosen = @completed(chosen.filter(other => other != total))

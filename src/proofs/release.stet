@@ -97,3 +97,22 @@ proof fn totals_reach_threshold(
 
   prove widest_range(grid, place).high is some(high) and high >= requirement.threshold
 }
+
+// A small total would have a small count in its row, and that would be flagged.
+proof fn no_kept_total_is_small(
+  grid: Grid,
+  kept_rows: Set<Size>,
+  threshold: Count,
+  flagged: Set<Place>,
+) {
+  require old_module.has_small_counts(flagged, grid, threshold), publishes_rows(kept_rows, flagged)
+  claim every row, total in grid.row_totals {
+    if kept_rows.has(row) { total == 0 or total >= threshold }
+  } by {
+    prove if kept_rows.has(row) {
+      every column, count in grid.counts[row] {
+        not flagged.has(Place { row, column }) and not (1 <= count < threshold)
+      }
+    }
+  }
+}
