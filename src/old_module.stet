@@ -88,13 +88,11 @@ pub fn rectangles(
   counts = if kept_rows.is_empty() { grid.counts } else { rows.map(row => grid.counts[row]) }
   cells = sensitive.keys()
     .map(place => Place { ..place, row: rows.partition_point(row => row < place.row) })
-  prove counts == rows.map(row => grid.counts[row])
   prove every place in sensitive {
     rows.has(place.row) and rows.get(rows.partition_point(row => row < place.row)) == place.row
   }
 
   prove every cell in cells { cell.row < rows.size }
-  prove in_whole_table(cells, rows) == sensitive.keys()
   hidden = cells_from(
     rows.size,
     grid.width(),

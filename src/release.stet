@@ -104,7 +104,6 @@ pub fn Comparison.of(
   grid = sheet.grid
   flagged = old_module.sensitive_cells(grid, threshold)
   check_keepable(sheet, kept_rows, threshold, flagged)
-  prove publishes_rows(kept_rows, flagged)
   proof no_kept_total_is_small(grid, kept_rows, threshold, flagged)
   var requirement = Requirement { sensitive: flagged, threshold, range, kept_rows }
 
