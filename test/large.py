@@ -4,11 +4,12 @@ import collections
 import csv
 import os
 import random
+import shlex
 import subprocess
 
 
 def run(arguments, text=None, exit_code=0, seconds=None):
-    command = [os.environ["PROGRAM"], *arguments.split()]
+    command = [os.environ["PROGRAM"], *shlex.split(arguments)]
     outcome = subprocess.run(command, input=text, stdout=subprocess.PIPE, text=True, timeout=seconds)
     assert outcome.returncode == exit_code, f"{arguments} exited with {outcome.returncode}"
     return outcome.stdout
@@ -40,10 +41,11 @@ def units_around(blanks, cell, start, finish, limit):
     return limit
 
 
-def attack(table, required_range, threshold, more_options=""):
+def attack(table, required_range, threshold, more_options="", kept=()):
     """Releases a table, checks that it's safe, and returns the totals that were hidden."""
     original = list(csv.reader(table.splitlines()))
     options = f"--range {required_range} --threshold {threshold} {more_options}"
+    options += "".join(f" --keep-row {shlex.quote(label)}" for label in kept)
     released = csv.reader(run(f"release {options}", table).splitlines())
 
     # A blank is an edge, in the direction that raises it. Flow enters a row by its total, and
@@ -53,6 +55,7 @@ def attack(table, required_range, threshold, more_options=""):
         for column, (before, after) in enumerate(zip(*lines, strict=True)):
             is_number = row > 0 and column > 0
             if is_number and after == "S":
+                assert lines[0][0] not in kept, f"{row}, {column} is in a kept row"
                 in_last_row, in_last_column = row == len(original) - 1, column == len(lines[0]) - 1
                 ends = f"row {row}", f"column {column}"
                 blanks[ends if in_last_row == in_last_column else ends[::-1]] = int(before)
@@ -91,6 +94,15 @@ def check_tiny_areas(rows, columns, areas, extra_totals, required_range=5, thres
     assert len(hidden_totals) == areas + extra_totals, hidden_totals
 
 
+def check_kept_rows(rows, columns, required_range, more_options="", threshold=6):
+    """Keeps every row that has no small count, and returns the totals that were hidden."""
+    table = run(f"invent --rows {rows} --columns {columns}")
+    lines = list(csv.reader(table.splitlines()))[1:-1]
+    kept = [label for label, *counts in lines if not any(1 <= int(n) < threshold for n in counts)]
+    assert kept
+    return attack(table, required_range, threshold, more_options, kept)
+
+
 def check_refused(rows, columns, required_range, threshold):
     table = run(f"invent --rows {rows} --columns {columns}")
 
@@ -113,6 +125,8 @@ check(rows=200, columns=12, required_range=1, threshold=20)
 check(rows=30, columns=30, required_range=150, threshold=20)
 check_tiny_areas(rows=67, columns=20, areas=1, extra_totals=1)
 check_tiny_areas(rows=600, columns=20, areas=36, extra_totals=0)
+assert check_kept_rows(rows=600, columns=20, required_range=5) == []
+assert check_kept_rows(rows=67, columns=12, required_range=400, more_options="--hide-totals")
 check_refused(rows=30, columns=12, required_range=150, threshold=20)
 check_refused(rows=2400, columns=20, required_range=1000, threshold=6)
 check_refused(rows=2400, columns=20, required_range=5, threshold=1000)
