@@ -90,6 +90,31 @@ gets Haast's 3 by subtraction.
 
 Adding 40 tiny areas to the 2,400 × 20 table with 4,000 sensitive cells hardly changes its time.
 
+## Keeping a row
+With `--keep-row LABEL`, `release` and `audit` hide nothing in that row. Here Greymouth takes
+Hokitika's place.
+
+    $ tmp/main release --hide-totals --keep-row Hokitika examples/west_coast.csv
+    2 sensitive cells, required range 5
+    method      hidden cells  their sum  audit
+    cycles                 4        706  passed, chosen
+    rectangles             5          6  failed, 2 exposed
+    Area,Bus,Bicycle,Total
+    Haast,S,0,S
+    Greymouth,S,300,S
+    Hokitika,20,30,50
+    Ross,0,0,0
+    Total,223,330,553
+
+**Don't give out both releases.** Hokitika's 50 in this one fills in the one above, and gives away
+Haast's 3. So two customers can't safely each have their own. Keep both their rows in one release.
+
+- Give the option once for each row. LABEL is the row's first field, exactly, without its CSV quoting.
+  It has to match just one row between the header and the last row, or it's a bad option.
+- **A row with a sensitive count can't be kept.** That's a bad option too, even with `--hide-totals`.
+- Both methods choose from the other rows, even if that hides more. If those can't protect the table,
+  it's refused as unsafe, or loses some totals if you give `--hide-totals`.
+
 ## Before you publish
 "Possible" means possible to a reader who has just the one released table, and knows that no count is
 negative. **A reader who knows more can sometimes recover a count exactly.** The program does nothing
@@ -116,7 +141,9 @@ about these limits, so check them yourself.
 The claim is in src/main.stet, and src/rules.stet says what it means for a reader.
 - The output is one CSV table. Every label, and every published cell and total, is exactly the
   input's text. Every other field is an S.
-- No total is hidden without `--hide-totals`, or if any choice of inner cells could protect the table.
+- No total is hidden without `--hide-totals`, or if any choice of inner cells outside the kept rows
+  could protect the table.
+- Every row that `--keep-row` names is printed in full, with its total.
 - The audits are of the numbers that the input spells, under the given `--threshold` and `--range`.
 - Before a table is printed, both methods' cells are audited against every cell that Python flagged,
   and every small total.
@@ -130,8 +157,8 @@ The claim is in src/main.stet, and src/rules.stet says what it means for a reade
 - For each, two tables fit all that's printed, and differ there by at least the required range. In
   one, the count there is at least the threshold. The audit builds both and adds them up.
 - No count or total that's printed is from 1 to just below the threshold.
-- `release` refuses a table as unsafe only if no choice of inner cells could protect it. With
-  `--hide-totals`, neither command does.
+- `release` refuses a table as unsafe only if no choice of inner cells outside the kept rows could
+  protect it. With `--hide-totals`, neither command does.
 
 If Python misses a count, the run exits with 3. A wrong table from the audit, or a needless refusal,
 is a panic (exit code 101). Either way, no table is printed.
@@ -142,7 +169,9 @@ is a panic (exit code 101). Either way, no table is printed.
 - The audit's ranges are the widest possible, so that a result that's safe passes, and every count
   inside one is possible too. That's compared with trying every way to fill in small tables.
   An `unbounded` cell is checked on every run to span 4,294,967,295. That it has no bound is tested.
-- The cycles protect a table whenever any choice of cells could, and each extra blank is needed.
+- The cycles protect a table whenever any choice of cells outside the kept rows could, and each extra
+  blank is needed.
+- `--keep-row` is refused as a bad option just when it should be.
 - Which extra totals are hidden, and that `--hide-totals` changes nothing where it isn't needed.
 - Parsing the options, their defaults, the other exit codes, the summary, which cell a refusal names
   and why, what `audit` prints, and `invent`.
