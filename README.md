@@ -137,31 +137,33 @@ about these limits, so check them yourself.
   here looks for that.
 
 ## How far to trust it
-**Proved,** from the parsed options and the bytes that `release` reads to the bytes that it prints.
-The claim is in src/main.stet, and src/rules.stet says what it means for a reader.
+These rules protect the table that `release` prints on standard output, from a reader who has just that
+table. "Before you publish" says what other readers can do. **The summary and `audit`'s list aren't
+protected, and either can give away an exact count.** "Small" means from 1 to just below the threshold.
+
+**Proved,** from the bytes that `release` reads to the bytes that it prints. The claims are in
+src/main.stet, and src/rules.stet says what they mean for a reader.
 - The output is one CSV table. Every label, and every published cell and total, is exactly the
   input's text. Every other field is an S.
-- No total is hidden without `--hide-totals`, or if any choice of inner cells outside the kept rows
-  could protect the table.
+- A total is hidden only if you give `--hide-totals`, and no choice of inner cells outside the kept
+  rows could protect the table.
 - Every row that `--keep-row` names is printed in full, with its total.
-- The audits are of the numbers that the input spells, under the given `--threshold` and `--range`.
-- Before a table is printed, both methods' cells are audited against every cell that Python flagged,
-  and every small total.
+- Both methods are audited before a table is printed. The audits use the input's own numbers, your
+  `--threshold` and `--range`, every cell that Python flagged, and every small total.
 - Only a result that passed is printed. No table is printed if neither passed, or if Python failed.
-- No result that passed hides fewer cells than the printed one, or as many with a smaller sum.
-- A command exits with 0 only if its output was written.
+- If both passed, the one that hides fewer cells is printed, or in a tie the one with the smaller sum.
+  Some other choice of cells may hide less than either.
+- `release`, `audit` and `invent` exit with 0 only if their output was written.
 
-**Checked on every run,** with a proof that the check can't be skipped, and means this much:
-- Every count from 1 to just below the threshold, apart from the totals, is flagged, and every
-  flagged cell is hidden. So is every total from 1 to just below the threshold.
-- For each, two tables fit all that's printed, and differ there by at least the required range. In
-  one, the count there is at least the threshold. The audit builds both and adds them up.
-- No count or total that's printed is from 1 to just below the threshold.
+**Checked on every run,** with a proof that the check can't be skipped.
+- Every small count and total is hidden. So is any other cell that Python flagged.
+- A reader can't narrow any of those to less than the required range, or tell that it's below the
+  threshold. To show that, the audit builds two tables for each that fit all that's printed.
 - `release` refuses a table as unsafe only if no choice of inner cells outside the kept rows could
-  protect it. With `--hide-totals`, neither command does.
+  protect it. With `--hide-totals`, neither `release` nor `audit` refuses one as unsafe.
 
-If Python misses a count, the run exits with 3. A wrong table from the audit, or a needless refusal,
-is a panic (exit code 101). Either way, no table is printed.
+If Python misses a small count, the run exits with 3. If the audit builds a table that doesn't fit, or a
+refusal would be needless, the run panics (exit code 101). Either way, no table is printed.
 
 **Only tested:**
 - A valid table is accepted, and its run ends without a panic.
@@ -173,8 +175,10 @@ is a panic (exit code 101). Either way, no table is printed.
   blank is needed.
 - `--keep-row` is refused as a bad option just when it should be.
 - Which extra totals are hidden, and that `--hide-totals` changes nothing where it isn't needed.
-- Parsing the options, their defaults, the other exit codes, the summary, which cell a refusal names
-  and why, what `audit` prints, and `invent`.
+- The options, including each `--keep-row` label, are read as you typed them, with the right defaults.
+  The proofs start from what was read.
+- The other exit codes, the summary, which cell a refusal names and why, what `audit` prints, and
+  `invent`.
 
 The proofs rely on the claims of Stet's own libraries, such as its CSV reader and writer. They assume
 nothing about Python's answers, or that the flow library finds the right flows.
