@@ -41,3 +41,42 @@ The owner has already accepted these, and they're still as README.md says:
 - `x,S,50,52,S,113` is released, and gives away a 2 if 52 is a subtotal.
 - `x,S,S,6` is released, and shows that at least one of the two counts is below the threshold.
 - A reader who can look up Hokitika's hidden total gets Haast's 3.
+
+## 2027-01-08, of 8755b12
+**No bug found.** This review looked where the one above didn't.
+
+### What was tried
+- About 5,500 tables of up to 67 × 25, or that on its side, with skewed sizes, blocks of zeros, rounded
+  counts or one huge count. None caused a panic. Every release showed no small number, and a separate
+  maximum flow confirmed the range of up to four small cells in each.
+- The same tables, with one thing changed:
+  - Without `--keep-row`, both commands answered just as the build from before that option (79b3008).
+  - Without `--hide-totals`, keeping rows hid the same cells as deleting them from the table did.
+  - Reordering or repeating `--keep-row` changed nothing, and nor did a needless `--hide-totals`.
+  - Swapping rows and columns never changed the exit code.
+- README.md's figures for 200 invented tables are right. Its 600 × 20 and 2,400 × 20 tables took 1 s and
+  about 24 s, within 6% of the earlier build's times.
+- The surroundings: the program moved to an odd path or run through a link, decoy Python modules in the
+  current folder and on `PYTHONPATH`, no environment, one core, limits on files, and slow or
+  non-blocking pipes. Each gave the usual table, or an error and none. A run wrote no file to disk.
+- Footnotes, trailing commas, semicolons, lone CRs, no header, totals first, a count above 2^64, labels
+  that look like counts or formulas, and a kept row with the header's or the last row's label.
+- Very tall, very wide and sparse tables, and 2,400 × 6 with ranges up to 50 or every possible row kept.
+
+### For the owner to decide
+The four questions above are still open. This one is new.
+
+5. **A table of the whole country's small areas takes minutes, with the default options.** README.md
+   says that time grows with the square of the size, so this isn't counted as a bug. But its longest
+   example takes 83 s, and it warns of minutes only for a large range. Both runs below were silent
+   until they ended. Do tables like these have to be quick? Here `i` and `j` count from 0.
+
+   | Table | Counts | `release` | The old module alone |
+   |-|-|-|-|
+   | Home by workplace, 1,200 × 1,200 | `300 // (1 + (i - j) ** 2)` | 243 s | 4 s |
+   | Small area by sex, 50,000 × 2 | `1 + i % 100` and `40 + i % 23` | 233 s | 62 s |
+
+   In the first, both methods hide just the 23,750 sensitive cells, so the old module's 4 s already
+   gives the released table, though unaudited. At 600 × 600, `release` took 40 s. The second takes about
+   three times what README.md's rule suggests, and a script that suits only two columns gave the same
+   bytes, and checked their ranges, in 0.3 s.
