@@ -1,14 +1,7 @@
 # Notes
 
 ## Open questions
-- **What if a kept row has a sensitive count?** The ticket for `--keep-row` doesn't say. Showing it
-  would break rules 1 and 7, hiding it would break rule 9, and refusing the table as unsafe would break
-  rule 6. So it's a bad option, with exit code 2, even with `--hide-totals`.
-- **What if only a kept row's cells could protect a count?** Rules 6 and 8 are taken to mean the cells
-  that may be hidden, which the ticket limits to the other rows. So the table is refused as unsafe, or
-  with `--hide-totals` it loses totals that it would have kept without `--keep-row`.
-
-README.md gives the limits that the owner has accepted.
+None. README.md gives the limits that the owner has accepted, with or without the two options.
 
 ## Rules that must always hold
 1. Every sensitive cell is hidden. With `--hide-totals`, a total counts as a cell in all these rules,
@@ -25,6 +18,10 @@ README.md gives the limits that the owner has accepted.
    and the kept rows published. Such a table gets the same output and summary with the option as
    without it.
 9. No released table has an S in a kept row's counts or total.
+10. Keeping a row that has a sensitive count is a bad option, with exit code 2, even with
+    `--hide-totals`.
+11. If only a kept row's cells could protect a count, the table is refused as unsafe, or with
+    `--hide-totals` it loses totals that it would have kept without `--keep-row`.
 
 ## Other rules
 - A sensitive cell is protected only if its lowest and highest possible counts are at least `--range`
