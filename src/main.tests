@@ -668,3 +668,32 @@ test "a reader who tries every table gains nothing from the kept rows" (seed: u3
     }
   })
 }
+
+const warning =
+  "warning: give out no other release of this table, since two can together reveal a hidden count\n"
+
+// The first two releases together give away x's 2.
+test "a release that keeps a row and hides a cell ends with a warning" with scenarios {
+  rows: List<List<Count>> = [[2, 10], [20, 30], [40, 50], [70, 80]]
+  (options, height, picture) = each(
+    ("--keep-row r1", 3, "xx .. xx"),
+    ("--keep-row r2", 3, "xx xx .."),
+    ("--keep-row r1 --keep-row r2", 4, "xx .. .. xx"),
+    ("--keep-row r1 --threshold 2", 3, ""),
+  )
+
+  grid = Grid.of(rows[..height])
+  with_tool(() => {
+    outcome = run_command("release {options}", input: written(grid, Set()))
+    expect outcome.exit_code == 0 and outcome.stdout == written(grid, marked(picture))
+    expect outcome.stderr.contains("passed, chosen")
+    expect outcome.stderr.ends_with("\n{warning}") == (picture != "")
+  })
+}
+
+test "the help says to keep every customer's row in one release" with scenarios {
+  with_tool(() => {
+    help = run_command("release --help").stdout.words().list().join(" ")
+    expect help.contains("keep every customer's row in one release")
+  })
+}
