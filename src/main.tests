@@ -691,6 +691,27 @@ test "a release that keeps a row and hides a cell ends with a warning" with scen
   })
 }
 
+// The label S is there to be mistaken for a blank.
+test "just the releases that keep a row and hide a cell warn, once and last" (seed: u32)
+    with scenarios {
+  var rng = random.new(seed)
+  grid = uneven_grid(edit rng, max_side: 5)
+  threshold = rng.between(1, 4)
+  kept_rows = random_kept_rows(edit rng, grid, Set.of(small_cells(grid, threshold)))
+  command = each("release", "audit")
+  options = "--threshold {threshold} --range {rng.between(1, 6)} {each("", "--hide-totals")}"
+    + kept_rows.map(row => " --keep-row r{row}").join("")
+  with_tool(() => {
+    outcome = run_command("{command} {options}", input: "S{written(grid, Set())}")
+    is_due = command == "release"
+      and outcome.exit_code == 0
+      and not kept_rows.is_empty()
+      and not blanks_in(outcome.stdout, places(grid) + grid.totals()).is_empty()
+    expect outcome.stderr.count("warning") == Int(is_due)
+    expect outcome.stderr.ends_with("\n{warning}") == is_due
+  })
+}
+
 test "the help says to keep every customer's row in one release" with scenarios {
   with_tool(() => {
     help = run_command("release --help").stdout.words().list().join(" ")
