@@ -22,6 +22,8 @@ None. README.md gives the limits that the owner has accepted, with or without th
     `--hide-totals`.
 11. If only a kept row's cells could protect a count, the table is refused as unsafe, or with
     `--hide-totals` it loses totals that it would have kept without `--keep-row`.
+12. Whenever `release` is given `--keep-row` and prints a table with any hidden cell, standard error
+    ends with the warning to give out no other release. No other run prints it.
 
 ## Other rules
 - A sensitive cell is protected only if its lowest and highest possible counts are at least `--range`
@@ -43,6 +45,7 @@ None. README.md gives the limits that the owner has accepted, with or without th
 - A bad `--keep-row` is reported before any refusal as unsafe. A label that matches no row, or several,
   comes first, and then the first small count in a kept row, in reading order. Any other cell that the
   old module flags in a kept row makes the option bad too.
+- A release whose table couldn't be written in full ends with that error, and has no warning.
 - If Python fails, nothing is released, even if the cycles would have passed. Leaving a small count
   unflagged is such a failure.
 - A table is refused unless its totals add up.

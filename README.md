@@ -105,10 +105,12 @@ Hokitika's place.
     Hokitika,20,30,50
     Ross,0,0,0
     Total,223,330,553
+    warning: give out no other release of this table, since two can together reveal a hidden count
 
 **Don't give out both releases.** Hokitika's 50 in this one fills in the one above, and gives away
 Haast's 3. So two customers can't safely each have their own. Keep both their rows in one release.
 
+- Standard error ends with that warning whenever `release` keeps a row and prints a table with a blank.
 - Give the option once for each row. LABEL is the row's first field, exactly, without its CSV quoting.
   It has to match just one row between the header and the last row, or it's a bad option.
 - **A row with a sensitive count can't be kept.** That's a bad option too, even with `--hide-totals`.
@@ -177,8 +179,8 @@ refusal would be needless, the run panics (exit code 101). Either way, no table 
 - Which extra totals are hidden, and that `--hide-totals` changes nothing where it isn't needed.
 - The options, including each `--keep-row` label, are read as you typed them, with the right defaults.
   The proofs start from what was read.
-- The other exit codes, the summary, which cell a refusal names and why, what `audit` prints, and
-  `invent`.
+- The other exit codes, the summary, the warning, which cell a refusal names and why, what `audit`
+  prints, and `invent`.
 
 The proofs rely on the claims of Stet's own libraries, such as its CSV reader and writer. They assume
 nothing about Python's answers, or that the flow library finds the right flows.

@@ -22,11 +22,12 @@ type Command =
   | invent(Invention)  // print a made-up table
 
 data Options {
-  file: cli.File?,  // CSV, with totals in the last row and column (default: standard input)
+  file: cli.File?,          // CSV, with totals in the last row and column (default: standard input)
   threshold: Positive = 6,  // counts from 1 to N - 1 are sensitive
-  range: Positive = 5,  // a sensitive cell's possible counts must span at least N
-  hide_totals: Bool,  // hide totals too, if nothing less can protect the table
-  keep_row: List<cli.AnyText>,  // show the row with this label in full
+  range: Positive = 5,      // a sensitive cell's possible counts must span at least N
+  hide_totals: Bool,        // hide totals too, if nothing less can protect the table
+  // show the row with this label in full; keep every customer's row in one release
+  keep_row: List<cli.AnyText>,
 }
 
 data Invention {
@@ -151,6 +152,7 @@ fn print_release(options: Options) {
   io.print_error(report.summary(comparison))
   fields = comparison.safe_table() else fail NoSafeTable {}
   io.write_stdout(to_csv(fields))
+  if not kept_rows.is_empty() and comparison.hides_any_cell() { io.print_error(report.warning) }
 }
 
 fn print_audit(options: Options) {

@@ -124,6 +124,11 @@ pub fn Comparison.of(
   Comparison { sheet, requirement, audits: [by_cycles, by_rectangles] }
 }
 
+// Whether there's a table to release, and it has a blank.
+pub fn Comparison.hides_any_cell(self) -> Bool {
+  choose(@audits) is some(chosen) and not chosen.hidden.is_empty()
+}
+
 // The fields of the table to release.
 pub fn Comparison.safe_table(self) -> List<List<Text>>? {
   // If neither method passes the audit, no table is released.

@@ -5,6 +5,9 @@ import ./audit { Audit, choose }
 import ./grid { Place }
 import ./release { Comparison }
 
+pub const warning =
+  "warning: give out no other release of this table, since two can together reveal a hidden count"
+
 pub fn summary(comparison: Comparison) -> Text {
   winner = choose(comparison.audits)?.method
   var lines: List<List<Text>> = [["method", "hidden cells", "their sum", "audit"]]

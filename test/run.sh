@@ -32,6 +32,10 @@ expect_text err 'no such file or folder'
 if [ -w /dev/full ]; then
   expect_exit 3 sh -c '"$PROGRAM" release in > /dev/full'
   expect_text err 'the output is incomplete'
+
+  # No table was printed, so there's none to warn about.
+  expect_exit 3 sh -c '"$PROGRAM" release in --keep-row y > /dev/full'
+  if grep warning err; then exit 1; fi
 fi
 
 expect_exit 0 "$PROGRAM" --help
