@@ -718,3 +718,42 @@ test "the help says to keep every customer's row in one release" with scenarios 
     expect help.contains("keep every customer's row in one release")
   })
 }
+
+// The four hidden cells have to be equal, so their sum would give away the 3.
+test "the summary of a release has no sums, but the audit's has" with scenarios {
+  input = "Area,Bus,Bicycle,Total\nHaast,3,0,3\nTotal,3,0,3\n"
+  with_tool(() => {
+    expect run_command("release --hide-totals", input: input) == CommandResult {
+      stdout: "Area,Bus,Bicycle,Total\nHaast,S,0,S\nTotal,S,0,S\n",
+      stderr: """
+        4 sensitive cells, required range 5
+        method      hidden cells  audit
+        cycles                 4  passed, chosen
+        rectangles             4  passed
+
+        """,
+    }
+
+    expect run_command("audit --hide-totals", input: input) == CommandResult {
+      stdout: """
+        method,row,column,count,low,high,status
+        cycles,Haast,Bus,3,0,unbounded,protected
+        cycles,Haast,Total,3,0,unbounded,protected
+        cycles,Total,Bus,3,0,unbounded,protected
+        cycles,Total,Total,3,0,unbounded,protected
+        rectangles,Haast,Bus,3,0,unbounded,protected
+        rectangles,Haast,Total,3,0,unbounded,protected
+        rectangles,Total,Bus,3,0,unbounded,protected
+        rectangles,Total,Total,3,0,unbounded,protected
+
+        """,
+      stderr: """
+        4 sensitive cells, required range 5
+        method      hidden cells  their sum  audit
+        cycles                 4         12  passed, chosen
+        rectangles             4         12  passed
+
+        """,
+    }
+  })
+}
