@@ -757,3 +757,28 @@ test "the summary of a release has no sums, but the audit's has" with scenarios 
     }
   })
 }
+
+// Every count but 0 is far above the number of cells, and so is any sum of them. In some runs
+// Python flags every cell, so that both methods can fail.
+test "whatever a release says on standard error, it counts only cells" (seed: u32) with scenarios {
+  var rng = random.new(seed)
+  small = uneven_grid(edit rng, max_side: 5)
+  grid = Grid.of(small.counts.map(line => line.map(count => Count(count * 1000))))
+  threshold = rng.between(1, 4) * 1000
+  range = rng.between(1, 6) * 1000
+  kept_rows = random_kept_rows(edit rng, grid, Set.of(small_cells(grid, threshold)))
+  if each(false, true) {
+    OldModule.flag_sensitive.answer_next(outside(kept_rows, places(grid)))
+  }
+
+  command = "release --threshold {threshold} --range {range} {each("", "--hide-totals")}"
+    + kept_rows.map(row => " --keep-row r{row}").join("")
+  with_tool(() => {
+    said = run_command(command, input: written(grid, Set())).stderr
+    for word in said.replace("required range {range}\n", "").split_in(not_digit) {
+      if word.to_int() is some(number) { expect number <= places(grid).size + grid.totals().size }
+    }
+  })
+}
+
+const not_digit = ascii_set_where(c => c is not '0'..='9')
