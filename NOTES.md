@@ -24,6 +24,7 @@ None. README.md gives the limits that the owner has accepted, with or without th
     `--hide-totals` it loses totals that it would have kept without `--keep-row`.
 12. Whenever `release` is given `--keep-row` and prints a table with any hidden cell, standard error
     ends with the warning to give out no other release. No other run prints it.
+13. `release` never prints a sum of hidden counts on standard error.
 
 ## Other rules
 - A sensitive cell is protected only if its lowest and highest possible counts are at least `--range`

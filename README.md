@@ -13,9 +13,9 @@ tmp/main.foreign, which has to stay beside it.
 
     $ tmp/main release examples/commuters.csv
     3 sensitive cells, required range 5
-    method      hidden cells  their sum  audit
-    cycles                 6        174  passed, chosen
-    rectangles             9        140  passed
+    method      hidden cells  audit
+    cycles                 6  passed, chosen
+    rectangles             9  passed
     District,Car,Bus,Bicycle,Walk,At home,Total
     Kaikōura,912,S,S,131,405,1498
     Ōpōtiki,1740,14,S,S,522,2375
@@ -38,7 +38,8 @@ the hidden cells, and `audit` prints their true counts.
 - `--range 5`, the default, keeps a sensitive cell's lowest and highest possible counts at least 5
   apart.
 - Any other cell that the old module flags is protected too.
-- Hiding less means fewer cells, and then a smaller sum of hidden counts.
+- Hiding less means fewer cells, and then a smaller sum of hidden counts. Only `audit`'s summary
+  shows the sums.
 - If a small count's totals are so tight that nothing could protect it, `release` names the cell and
   stops before it tries either method. `audit` lists all such cells. That rules out any table with a
   total from 1 to just below the threshold, unless you give `--hide-totals`.
@@ -65,9 +66,9 @@ Without it, the three people in Haast would stop this one.
 
     $ tmp/main release --hide-totals examples/west_coast.csv
     2 sensitive cells, required range 5
-    method      hidden cells  their sum  audit
-    cycles                 4         76  passed, chosen
-    rectangles             5          6  failed, 2 exposed
+    method      hidden cells  audit
+    cycles                 4  passed, chosen
+    rectangles             5  failed, 2 exposed
     Area,Bus,Bicycle,Total
     Haast,S,0,S
     Greymouth,200,300,500
@@ -96,9 +97,9 @@ Hokitika's place.
 
     $ tmp/main release --hide-totals --keep-row Hokitika examples/west_coast.csv
     2 sensitive cells, required range 5
-    method      hidden cells  their sum  audit
-    cycles                 4        706  passed, chosen
-    rectangles             5          6  failed, 2 exposed
+    method      hidden cells  audit
+    cycles                 4  passed, chosen
+    rectangles             5  failed, 2 exposed
     Area,Bus,Bicycle,Total
     Haast,S,0,S
     Greymouth,S,300,S
@@ -179,6 +180,7 @@ refusal would be needless, the run panics (exit code 101). Either way, no table 
 - Which extra totals are hidden, and that `--hide-totals` changes nothing where it isn't needed.
 - The options, including each `--keep-row` label, are read as you typed them, with the right defaults.
   The proofs start from what was read.
+- `release` prints no sum of hidden counts on standard error.
 - The other exit codes, the summary, the warning, which cell a refusal names and why, what `audit`
   prints, and `invent`.
 

@@ -160,7 +160,7 @@ fn print_audit(options: Options) {
   kept_rows = rows_to_keep(sheet, options)
   comparison =
     Comparison.of(sheet, options.threshold, options.range, options.hide_totals, kept_rows)
-  io.print_error(report.summary(comparison))
+  io.print_error(report.summary(comparison, with_sums: true))
   io.write_stdout(report.cell_ranges(comparison))
   if choose(comparison.audits) is none { fail NoSafeTable {} }
 }

@@ -29,9 +29,9 @@ test "the example is released" with scenarios {
         """,
       stderr: """
         3 sensitive cells, required range 5
-        method      hidden cells  their sum  audit
-        cycles                 6        174  passed, chosen
-        rectangles             9        140  passed
+        method      hidden cells  audit
+        cycles                 6  passed, chosen
+        rectangles             9  passed
 
         """,
     }

@@ -8,17 +8,25 @@ import ./release { Comparison }
 pub const warning =
   "warning: give out no other release of this table, since two can together reveal a hidden count"
 
-pub fn summary(comparison: Comparison) -> Text {
+// A sum can give away an exact count, so it's only for `audit`, which prints the counts anyway.
+pub fn summary(comparison: Comparison, with_sums: Bool = false) -> Text {
   winner = choose(comparison.audits)?.method
-  var lines: List<List<Text>> = [["method", "hidden cells", "their sum", "audit"]]
+  var lines: List<List<Text>> = [["method", "hidden cells", "audit"]]
+  var alignments: List<unicode.Align> = [:left, :right]
   for audit in comparison.audits {
     outcome = if audit.method == winner { "passed, chosen" } else { verdict(audit) }
-    lines.push([audit.method.name, "{audit.hidden.size}", "{audit.hidden_sum}", outcome])
+    lines.push([audit.method.name, "{audit.hidden.size}", outcome])
+  }
+
+  if with_sums {
+    lines[0].insert(2, "their sum")
+    for at, audit in comparison.audits { lines[at + 1].insert(2, "{audit.hidden_sum}") }
+    alignments.push(:right)
   }
 
   cells = comparison.requirement.sensitive.size.with_noun("sensitive cell", "sensitive cells")
   "{cells}, required range {comparison.requirement.range}\n"
-    + unicode.format_table(lines, [:left, :right, :right]).trim_end()
+    + unicode.format_table(lines, alignments).trim_end()
 }
 
 fn verdict(audit: Audit) -> Text {
