@@ -6,6 +6,7 @@ Only the program's own processor time counts, which leaves out Python's, and any
 """
 import os
 import pathlib
+import random
 import resource
 import subprocess
 import sys
@@ -53,3 +54,21 @@ assert release_in_time(by_sex, SMALL_AREA_LIMIT) == written(by_sex, blanks)
 commuting = [[300 // (1 + (i - j) ** 2) for j in range(1200)] for i in range(1200)]
 blanks = {(i, j) for i in range(1200) for j in range(1200) if 8 <= abs(i - j) <= 17}
 assert release_in_time(commuting, COMMUTING_LIMIT) == written(commuting, blanks)
+
+# Other tables of those shapes, which need extra blanks too.
+rng = random.Random(1)
+for columns in [2, 3, 4]:
+    largest = rng.randint(100, 300)
+    counts = [[rng.randint(0, largest) for _ in range(columns)] for _ in range(5_000)]
+    counts = [line for line in counts if sum(line) >= 6]  # A smaller total would be refused.
+    release_in_time(counts, SMALL_AREA_LIMIT)
+    release_in_time([list(column) for column in zip(*counts)], SMALL_AREA_LIMIT)
+
+# These have no 5s, since the old module is so slow over a 5 among zeros that any time would pass.
+for power in [1.5, 2, 3]:
+    size = rng.randint(300, 400)
+    counts = [
+        [int(rng.randint(100, 300) / (1 + abs(i - j) ** power)) for j in range(size)]
+        for i in range(size)
+    ]
+    release_in_time([[6 if n == 5 else n for n in line] for line in counts], COMMUTING_LIMIT)
