@@ -1,4 +1,6 @@
+import codec
 import random
+import sha256
 import ./grid { Count, max_count }
 import ./ranges { possible_ranges }
 import ./samples {
@@ -151,4 +153,56 @@ test "a cell is protected without the kept rows whenever all the others could do
   for extra in hidden.difference(sensitive) {
     expect protected_cells(grid, hidden.difference(Set.of([extra])), requirement) != protected
   }
+}
+
+// A word for each row, with its total, and one for the columns' totals.
+fn picture_of(grid: Grid, hidden: Set<Place>) -> Text {
+  List
+    .filled_by(grid.height() + 1, row => {
+      List
+        .filled_by(grid.width() + 1, column => if hidden.has(Place { row, column }) {
+          "x"
+        } else {
+          "."
+        })
+        .join("")
+    })
+    .join(" ")
+}
+
+// A release that's run again mustn't move a blank, so if this fails, don't change the digest. The
+// tables have many ties, and cells that need many cycles.
+test "the cycles hide the same cells that they always have" {
+  var rng = random.new(1), pictures = ""
+  for round in 0..400 {
+    grid = if round % 2 == 0 { random_grid(edit rng, 12, 12) } else { uneven_grid(edit rng, 12) }
+    var requirement = protecting_small(grid, Count(rng.between(2, 6)), Count(rng.between(1, 40)))
+    if round % 3 == 0 {
+      requirement.kept_rows = random_kept_rows(edit rng, grid, requirement.sensitive)
+    }
+
+    pictures.add("{picture_of(grid, cycles(grid, requirement))}\n")
+  }
+
+  expect codec.hex(sha256.sha256(pictures))
+    == "1ed2d954cd10375498c7eb1ba846ee41c5e25c79941775de23771ed4f7db9f72"
+}
+
+// In about one table in a thousand, another maximum flow would lead to other cycles.
+test "they do so even where that depends on which flow is found" {
+  grid = Grid.of([
+    [3, 3, 4],
+    [0, 2, 6],
+    [1, 3, 3],
+    [1, 0, 2],
+    [1, 0, 5],
+    [0, 6, 3],
+    [1, 6, 6],
+    [1, 5, 6],
+    [4, 3, 0],
+    [5, 4, 4],
+    [5, 2, 1],
+  ])
+  expect picture_of(grid, cycles(grid, protecting_small(grid, threshold: 2, range: 39)))
+    == ".xx. x.x. xxxx x.xx x.xx .xx. x.xx xxxx xxx. .xx. xxxx xx.."
 }
