@@ -7,7 +7,6 @@
 //
 // The row and the column of totals are nodes too. A row's or a column's total has to rise when its
 // cells do, so its edges run the other way. The grand total's run as an inner cell's do.
-import graph
 import ./grid { Count, Grid, Place, max_count }
 
 pub type Direction = up | down
@@ -35,52 +34,116 @@ pub fn ends(grid: Grid, place: Place, direction: Direction) -> (Int, Int) {
   }
 }
 
-// Each hidden cell has an edge for going up, followed by one for going down. Before those, edge n
-// leads from an extra source node to node n, and is opened to limit a flow that starts there.
-pub type Blanks {
-  grid: read Grid,
-  up_edges: Map<Place, Size>,
-  network: graph.Network,
-  capacities: List<u32>,
-  source: Size,
+// The cell between two nodes, and which way it moves on the way from the first to the second.
+pub fn crossing(grid: Grid, from: Size, to: Size) -> (Place, Direction) {
+  cell = Place { row: min(from, to), column: max(from, to) - first_column_node(grid) }
+  (cell, direction_across(grid, cell, is_from_row: from < to))
 }
+
+// For each node, the others that a hidden cell joins it to.
+pub type Blanks { grid: read Grid, pub readonly neighbours: List<List<Size>> }
 
 pub fn Blanks.new(grid: Grid, hidden: Set<Place>) -> Blanks {
   from grid
 
-  source = node_count(grid)
-  var edges: List<(Int, Int)> = List.filled_by(source, node => (source, node))
-  var capacities = List.filled(source, u32(0))
-  var up_edges = Map<Place, Size>()
-  for place in hidden {
-    up_edges[place] = edges.size
-    edges.extend([ends(grid, place, :up), ends(grid, place, :down)])
+  var blanks = Blanks { grid, neighbours: List.filled(node_count(grid), []) }
+  for cell in hidden { blanks.hide(cell) }
+  blanks
+}
 
-    // No move is by more than max_count, so that is as good as no limit.
-    capacities.extend([max_count, u32(grid.at(place))])
-  }
-
-  network = graph.Network.from_edges(source + 1, edges) else panic("over 2^29 cells are hidden")
-  Blanks { grid, up_edges, network, capacities, source }
+pub fn Blanks.hide(edit self, cell: Place) {
+  (one, other) = ends(@grid, cell, :up)
+  @neighbours[one].push(other)
+  @neighbours[other].push(one)
 }
 
 // Moves a hidden cell as far as it can go, but by no more than `limit`. The result has an entry for
 // that cell even if it can't move. If anything bounds a cell, it can't rise by more than the grand
 // total, so the default limit only stops one that's unbounded.
 pub fn Blanks.move(self, place: Place, direction: Direction, limit: Count = max_count) -> Shift {
-  (from, to) = ends(@grid, place, direction)
-  own_edge = @up_edges.get(place) else panic("only a hidden cell can move")
-  var capacities = copy @capacities
-  capacities[own_edge] = 0
-  capacities[own_edge + 1] = 0
-  capacities[to] = u32(if direction is :up { limit } else { min(limit, @grid.at(place)) })
+  (sink, source) = ends(@grid, place, direction)
+  wanted = if direction is :up { limit } else { min(limit, @grid.at(place)) }
+  var flow = Flow { blanks: self, place, source, sink, left: wanted }
+  while flow.left > 0 and flow.distances() is some(distances) { flow.fill_paths(distances) }
 
-  flow = @network.max_flow(@source, from, capacities)
-  var shift = Map.of_pairs([(place, if direction is :up { flow.total } else { -flow.total })])
-  for other, edge in @up_edges {
-    change = Int(flow.edge_flows[edge]) - flow.edge_flows[edge + 1]
-    if change != 0 { shift[other] = change }
+  moved = wanted - flow.left
+  flow.shift.retain((_, change) => change != 0)
+  flow.shift[place] = if direction is :up { moved } else { -moved }
+  flow.shift
+}
+
+// A maximum flow, by Dinic's algorithm. The graph library's goes over every hidden cell for each
+// move, but this looks no further than its paths reach.
+type Flow {
+  blanks: read Blanks,
+  place: Place,
+  source: Size,
+  sink: Size,
+  left: Int,  // how much more is wanted
+  shift: Shift = Map(),
+}
+
+const unreached = u32.max_value()
+
+// How much more can go from a node to its neighbour.
+fn Flow.room(self, from: Size, to: Size) -> Int {
+  grid = @blanks.grid
+  (cell, direction) = crossing(grid, from, to)
+  if cell == @place { return 0 }
+  if direction is :up { @left } else { grid.at(cell) + (@shift.get(cell) else 0) }
+}
+
+// How many steps from the sink the source is, and each node that's nearer. It's none if no path is
+// left.
+fn Flow.distances(self) -> List<u32>? {
+  var distances = List.filled(@blanks.neighbours.size, unreached)
+  distances[@sink] = 0
+  var queue: List<Size> = [@sink], done = 0
+  while done < queue.size {
+    node = queue[done]
+    done += 1
+    for other in @blanks.neighbours[node] {
+      if distances[other] != unreached or @room(other, node) == 0 { continue }
+      distances[other] = distances[node] + 1
+      if other == @source { return distances }
+      queue.push(other)
+    }
   }
 
-  shift
+  none
+}
+
+// Sends all that it can along the paths on which each step comes nearer to the sink.
+fn Flow.fill_paths(edit self, distances: [u32]) {
+  var used_up = List.filled(distances.size, u32(0))  // how many neighbours lead nowhere
+  var path: List<Size> = [@source]
+  while @left > 0 and path.last() is some(node) {
+    if node == @sink {
+      @send(path)
+      path.truncate(1)
+      continue
+    }
+
+    untried = @blanks.neighbours[node][used_up[node]..]
+    nearer = distances[node] - 1
+    if untried.find_where(next => distances[next] == nearer and @room(node, next) > 0) is some(at) {
+      used_up[node] += u32(at)
+      path.push(untried[at])
+    } else {
+      used_up[node] += u32(untried.size)
+      _ = path.pop()
+      if path.last() is some(previous) { used_up[previous] += 1 }
+    }
+  }
+}
+
+fn Flow.send(edit self, path: [Size]) {
+  var amount = @left
+  for at in 1..path.size { amount = min(amount, @room(path[at - 1], path[at])) }
+  for at in 1..path.size {
+    (cell, direction) = crossing(@blanks.grid, path[at - 1], path[at])
+    @shift.get_or_insert(cell, 0) += if direction is :up { amount } else { -amount }
+  }
+
+  @left -= amount
 }

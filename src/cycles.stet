@@ -4,6 +4,7 @@ import ./audit { Requirement }
 import ./blanks { Blanks, Direction, Shift }
 import ./cheapest_cycle { Goal }
 import ./grid { Grid, Place }
+import ./library_flow { library_move }
 import ./ranges { publishes_rows, publishes_totals, widest_range }
 import ./totals { extra_totals }
 
@@ -98,8 +99,11 @@ fn Plan.candidates(self, place: Place, spread: Spread) -> List<Set<Place>> {
 
   var found = List<Set<Place>>()
   for direction in Direction.all {
-    shift = if direction is :up { spread.up } else { spread.down }
     var amount = if direction is :up { spread.shortfall } else { spread.down_shortfall }
+    if amount == 0 { continue }
+
+    moved = if direction is :up { spread.up[place] } else { -spread.down[place] }
+    shift = library_move(@grid, @hidden, place, direction, limit: moved)
     while amount > 0 {
       goal = Goal { place, direction, amount, shift, kept_rows: @requirement.kept_rows }
       if cheapest_cycle.cells_to_hide(@grid, @hidden, goal) is some(cells) {
