@@ -57,13 +57,25 @@ pub fn Blanks.hide(edit self, cell: Place) {
   @neighbours[other].push(one)
 }
 
-// Moves a hidden cell as far as it can go, but by no more than `limit`. The result has an entry for
-// that cell even if it can't move. If anything bounds a cell, it can't rise by more than the grand
-// total, so the default limit only stops one that's unbounded.
-pub fn Blanks.move(self, place: Place, direction: Direction, limit: Count = max_count) -> Shift {
+pub fn Blanks.publish(edit self, cell: Place) {
+  (one, other) = ends(@grid, cell, :up)
+  @neighbours[one].retain(node => node != other)
+  @neighbours[other].retain(node => node != one)
+}
+
+// Moves a hidden cell as far as it can go, but by no more than `limit`, and without moving `fixed`.
+// The result has an entry for that cell even if it can't move. If anything bounds a cell, it can't
+// rise by more than the grand total, so the default limit only stops one that's unbounded.
+pub fn Blanks.move(
+  self,
+  place: Place,
+  direction: Direction,
+  limit: Count = max_count,
+  fixed: Place? = none,
+) -> Shift {
   (sink, source) = ends(@grid, place, direction)
   wanted = if direction is :up { limit } else { min(limit, @grid.at(place)) }
-  var flow = Flow { blanks: self, place, source, sink, left: wanted }
+  var flow = Flow { blanks: self, place, fixed, source, sink, left: wanted }
   while flow.left > 0 and flow.distances() is some(distances) { flow.fill_paths(distances) }
 
   moved = wanted - flow.left
@@ -77,6 +89,7 @@ pub fn Blanks.move(self, place: Place, direction: Direction, limit: Count = max_
 type Flow {
   blanks: read Blanks,
   place: Place,
+  fixed: Place?,
   source: Size,
   sink: Size,
   left: Int,  // how much more is wanted
@@ -89,7 +102,7 @@ const unreached = u32.max_value()
 fn Flow.room(self, from: Size, to: Size) -> Int {
   grid = @blanks.grid
   (cell, direction) = crossing(grid, from, to)
-  if cell == @place { return 0 }
+  if cell == @place or cell == @fixed { return 0 }
   if direction is :up { @left } else { grid.at(cell) + (@shift.get(cell) else 0) }
 }
 

@@ -1,6 +1,6 @@
 import random
 import ./library_flow { library_move }
-import ./samples { places, random_grid }
+import ./samples { marked, places, random_grid }
 
 test "a cell moves just as far as the library's flow takes it" (seed: u32) {
   var rng = random.new(seed)
@@ -16,4 +16,16 @@ test "a cell moves just as far as the library's flow takes it" (seed: u32) {
         == library_move(grid, hidden, place, direction, limit)[place]
     }
   }
+}
+
+test "a cell that's fixed or published is no help, until it's hidden again" {
+  grid = Grid.of([[2, 10, 5], [20, 30, 40]])
+  place = Place { row: 0, column: 0 }
+  helper = Place { row: 0, column: 1 }
+  var blanks = Blanks(grid, marked("xxx xxx"))
+  expect blanks.move(place, :up, fixed: helper)[place] == 5
+  blanks.publish(helper)
+  expect blanks.move(place, :up)[place] == 5
+  blanks.hide(helper)
+  expect blanks.move(place, :up)[place] == 15
 }

@@ -57,12 +57,12 @@ data Spread {
 }
 
 // A cell has to rise to the threshold. The rest of its range may lie in either direction.
-fn Plan.spread(self, place: Place) -> Spread {
+fn Plan.spread(self, place: Place, fixed: Place? = none) -> Spread {
   rise = max(@requirement.threshold - @grid.at(place), 0)
   either_way = max(@requirement.range - rise, 0)
-  down = @blanks.move(place, :down, limit: either_way)
+  down = @blanks.move(place, :down, limit: either_way, fixed: fixed)
   rest = either_way - down[place].abs()
-  up = @blanks.move(place, :up, limit: rise + rest)
+  up = @blanks.move(place, :up, limit: rise + rest, fixed: fixed)
   shortfall = rise + rest - up[place]
   Spread { down, up, shortfall, down_shortfall: min(shortfall, rest) }
 }
@@ -79,14 +79,15 @@ fn Plan.protect(edit self, place: Place) {
     best = candidates.min_by(cells => @cost_per_gain(place, spread, cells))
       else panic("a cell that's short of its widest range has a cycle")
     @hidden.add_all(best)
-    @blanks = Blanks(@grid, @hidden)
+    for cell in best { @blanks.hide(cell) }
   }
 }
 
 // How many cells, and then what sum, `cells` would hide for each unit of shortfall that they cover.
-fn Plan.cost_per_gain(self, place: Place, spread: Spread, cells: Set<Place>) -> (F64, F64) {
-  trial = Plan(@grid, @hidden.union(cells), @requirement)
-  gain = F64(spread.shortfall - trial.spread(place).shortfall)
+fn Plan.cost_per_gain(edit self, place: Place, spread: Spread, cells: Set<Place>) -> (F64, F64) {
+  for cell in cells { @blanks.hide(cell) }
+  gain = F64(spread.shortfall - @spread(place).shortfall)
+  for cell in cells { @blanks.publish(cell) }
   (F64(cells.size) / gain, F64(cells.keys().sum(cell => @grid.at(cell))) / gain)
 }
 
@@ -124,17 +125,19 @@ fn Plan.publish_unneeded(edit self, extras: [Place], protected: [Place]) {
 
   var spreads = Map.of(protected, place => (place, @spread(place)))
   for extra in extras.sorted_by(cell => -@grid.at(cell)) {
-    trial = Plan(@grid, @hidden.difference(Set.of([extra])), @requirement)
-    if trial.reroute(edit spreads, extra) { self = trial }
+    if @reroute(edit spreads, extra) {
+      @hidden.swap_remove(extra)
+      @blanks.publish(extra)
+    }
   }
 }
 
-// Finds new moves for the cells whose moves used `published`, and returns whether all of them stay
-// protected. Either way, each entry is still right for a plan that hides `published` as well.
-fn Plan.reroute(self, edit spreads: Map<Place, Spread>, published: Place) -> Bool {
+// Finds new moves for the cells whose moves used `extra`, and returns whether all of them are
+// protected without it. Either way, each entry is still right while `extra` is hidden.
+fn Plan.reroute(self, edit spreads: Map<Place, Spread>, extra: Place) -> Bool {
   for place, edit spread in spreads {
-    if not spread.down.has(published) and not spread.up.has(published) { continue }
-    detour = @spread(place)
+    if not spread.down.has(extra) and not spread.up.has(extra) { continue }
+    detour = @spread(place, fixed: extra)
     if detour.shortfall > 0 { return false }
     spread = detour
   }
