@@ -1,7 +1,7 @@
 // Finds a cycle through a cell, as a shortest path from one of its ends back to the other.
 // blanks.stet explains the nodes. Cells that are already hidden cost nothing. Totals are chosen
 // beforehand, so a cycle passes only through those that are hidden.
-import ./blanks { Direction, Shift, direction_across, ends, first_column_node, node_count }
+import ./blanks { Blanks, Direction, Shift, crossing, ends, first_column_node, node_count }
 import ./grid { Grid, Place }
 
 // The cycle has to move the cell by `amount`, on top of the move that `shift` has already made, and
@@ -17,12 +17,14 @@ pub data Goal {
 // The number of cells that have to be hidden, and then the sum of their counts.
 type Cost = (Int, Int)
 
-// The cheapest known way to a node, which comes from the node `previous` through `cell`.
-data Route { cost: Cost, previous: Int, cell: Place }
+fn plus(a: Cost, b: Cost) -> Cost { (a.0 + b.0, a.1 + b.1) }
+
+// The cheapest known way to a node. It comes from the node `previous`, through a cell that's hidden
+// already or else through `to_hide`.
+data Route { cost: Cost, previous: Size, to_hide: Place? = none }
 
 // Returns the cells of the cheapest cycle that aren't hidden yet.
-pub fn cells_to_hide(grid: Grid, hidden: Set<Place>, goal: Goal) -> Set<Place>? {
-  require hidden.has(goal.place)
+pub fn cells_to_hide(grid: Grid, blanks: Blanks, goal: Goal) -> Set<Place>? {
   claim if result is some(cells) {
     every cell in cells { grid.has(cell) and not goal.kept_rows.has(cell.row) }
   }
@@ -30,63 +32,122 @@ pub fn cells_to_hide(grid: Grid, hidden: Set<Place>, goal: Goal) -> Set<Place>? 
   if not goal.has_room(grid, goal.place, goal.direction) { return none }
 
   (finish, start) = ends(grid, goal.place, goal.direction)
-  routes = search(grid, hidden, goal)
+  var search = Search {
+    grid,
+    blanks,
+    goal,
+    finish,
+    last_step: try cheapest_last_step(grid, blanks, goal, finish),
+    routes: List.filled(node_count(grid), none),
+  }
+
+  search.run(start)
   var cells = Set<Place>(), node = finish
   while node != start {
-    route = try routes[node]
-    if not hidden.has(route.cell) { cells.add(route.cell) }
+    route = try search.routes[node]
+    if route.to_hide is some(cell) { cells.add(cell) }
     node = route.previous
   }
 
   cells
 }
 
-// This is Dijkstra's algorithm.
-fn search(grid: Grid, hidden: Set<Place>, goal: Goal) -> List<Route?> {
-  claim every found in result {
-    if found is some(route) {
-      hidden.has(route.cell)
-        or route.cell == goal.place
-        or grid.has(route.cell) and not goal.kept_rows.has(route.cell.row)
-    }
+// The nodes that an inner cell joins to this one, as the first and the one after the last.
+fn across(grid: Grid, node: Size) -> (Size, Size) {
+  columns = first_column_node(grid)
+  if node == grid.height() or node == columns + grid.width() { return (0, 0) }
+  if node < columns { (columns, columns + grid.width()) } else { (0, grid.height()) }
+}
+
+// The least that any step to `finish` costs. It's none if there's no such step.
+fn cheapest_last_step(grid: Grid, blanks: Blanks, goal: Goal, finish: Size) -> Cost? {
+  if blanks.neighbours[finish].any(node => goal.allows(grid, node, finish)) { return (0, 0) }
+
+  var least: Int? = none
+  (first, end) = across(grid, finish)
+  for node in first..end {
+    count = grid.at(crossing(grid, node, finish).0)
+    if least is some(known) and known <= count { continue }
+    if goal.allows(grid, node, finish) { least = count }
   }
 
-  (finish, start) = ends(grid, goal.place, goal.direction)
-  var routes: List<Route?> = List.filled(node_count(grid), none)
-  routes[start] = Route { cost: (0, 0), previous: finish, cell: goal.place }
-  var queue = Heap<(Cost, Int)>()
-  queue.push(((0, 0), start), (a, b) => a < b)
+  (1, try least)
+}
 
-  while queue.pop((a, b) => a < b) is some((spent, node)) and node != finish {
-    if routes[node]?.cost != spent { continue }  // A cheaper route was found after this was queued.
+type Search {
+  grid: read Grid,
+  blanks: read Blanks,
+  goal: read Goal,
+  finish: Size,
+  last_step: Cost,
+  routes: List<Route?>,
+  queue: Heap<(Cost, Size)> = Heap(),
+}
 
-    is_row = node < first_column_node(grid)
-    for across in 0..=(if is_row { grid.width() } else { grid.height() }) {
-      // Most nodes have a route that even a free cell can't beat, so the cell needn't be looked up.
-      next = if is_row { first_column_node(grid) + across } else { across }
-      if routes[next] is some(known) and known.cost <= spent { continue }
+// This is Dijkstra's algorithm, but going along a whole row or column is slow. So each round
+// follows all the hidden cells first, and then tries to finish, which often rules out any other
+// step.
+fn Search.run(edit self, start: Size) {
+  @routes[start] = Route { cost: (0, 0), previous: @finish }
+  @queue.push(((0, 0), start), (a, b) => a < b)
+  loop {
+    reached = @follow_blanks()
+    if reached.is_empty() { return }
 
-      cell = if is_row {
-        Place { row: node, column: across }
-      } else {
-        Place { row: across, column: node - first_column_node(grid) }
-      }
+    for (spent, node) in reached {
+      (first, end) = across(@grid, node)
+      if first <= @finish < end { @hide_between(node, @finish, spent) }
+    }
 
-      if not grid.has(cell) and not hidden.has(cell) { continue }
-
-      direction = direction_across(grid, cell, is_from_row: is_row)
-      if cell == goal.place or not goal.has_room(grid, cell, direction) { continue }
-
-      cost = if hidden.has(cell) { spent } else { (spent.0 + 1, spent.1 + grid.at(cell)) }
-      if routes[next] is some(known) and known.cost <= cost { continue }
-      if goal.kept_rows.has(cell.row) { continue }
-
-      routes[next] = Route { cost, previous: node, cell }
-      queue.push((cost, next), (a, b) => a < b)
+    for (spent, node) in reached {
+      if not @could_win(plus(spent, (1, 0))) { break }
+      (first, end) = across(@grid, node)
+      for next in first..end { @hide_between(node, next, spent) }
     }
   }
+}
 
-  routes
+// Returns the queued nodes and all that hidden cells lead to, cheapest first, with their costs.
+fn Search.follow_blanks(edit self) -> List<(Cost, Size)> {
+  var reached = List<(Cost, Size)>()
+  while @queue.pop((a, b) => a < b) is some((spent, node)) and @could_win(spent) {
+    // A cheaper route was found after this was queued.
+    if @routes[node]?.cost != spent { continue }
+
+    reached.push((spent, node))
+    for next in @blanks.neighbours[node] { @offer(next, Route { cost: spent, previous: node }) }
+  }
+
+  reached
+}
+
+// Whether a route that has cost this much before its last step could beat the best so far.
+fn Search.could_win(self, spent: Cost) -> Bool {
+  best = @routes[@finish] else return true
+  plus(spent, @last_step) < best.cost
+}
+
+// If the cell is hidden already, this changes nothing, since it was tried for free.
+inline fn Search.hide_between(edit self, node: Size, next: Size, spent: Cost) {
+  // Most nodes have a route that even a 0 can't beat, so the count needn't be looked up.
+  if @routes[next] is some(known) and known.cost <= plus(spent, (1, 0)) { return }
+
+  (cell, _) = crossing(@grid, node, next)
+  @offer(next, Route { cost: plus(spent, (1, @grid.at(cell))), previous: node, to_hide: cell })
+}
+
+inline fn Search.offer(edit self, node: Size, route: Route) {
+  if @routes[node] is some(known) and known.cost <= route.cost { return }
+  if node != @finish and not @could_win(route.cost) { return }
+  if not @goal.allows(@grid, route.previous, node) { return }
+
+  @routes[node] = route
+  @queue.push((route.cost, node), (a, b) => a < b)
+}
+
+fn Goal.allows(self, grid: Grid, from: Size, to: Size) -> Bool {
+  (cell, direction) = crossing(grid, from, to)
+  cell != @place and @has_room(grid, cell, direction) and not @kept_rows.has(cell.row)
 }
 
 fn Goal.has_room(self, grid: Grid, cell: Place, direction: Direction) -> Bool {

@@ -107,7 +107,7 @@ fn Plan.candidates(self, place: Place, spread: Spread) -> List<Set<Place>> {
     shift = library_move(@grid, @hidden, place, direction, limit: moved)
     while amount > 0 {
       goal = Goal { place, direction, amount, shift, kept_rows: @requirement.kept_rows }
-      if cheapest_cycle.cells_to_hide(@grid, @hidden, goal) is some(cells) {
+      if cheapest_cycle.cells_to_hide(@grid, @blanks, goal) is some(cells) {
         found.push_unique(cells)
       }
 
