@@ -144,70 +144,26 @@ fn can_rise_forever(grid: Grid, hidden: Set<Place>, place: Place) -> Bool {
   })
 }
 
-// A wrong flow could make a cell look safe, so none is trusted. This builds the table that a shift
-// leads to, and checks it against all that's published.
+// A wrong flow could make a cell look safe, so none is trusted. This checks the table that a shift
+// leads to against all that's published. Only the cells that moved, and their totals, can differ.
 fn count_after(grid: Grid, hidden: Set<Place>, place: Place, shift: Shift) -> Size {
+  require grid.has(place) or grid.has_total(place)
   claim could_be(grid, hidden, place, result)
 
-  var guess = grid.counts.map(line => line.map(count => Size(count)))
+  var changes = Map<Place, Int>()
   for moved, change in shift {
-    invariant has_same_shape(grid, guess) and keeps_published(grid, hidden, guess)
-
     if not hidden.has(moved) { panic("a flow moved a published cell") }
     if grid.has(moved) {
-      guess[moved.row][moved.column] =
-        Size.of(grid.at(moved) + change) else panic("a flow moved a cell too far")
+      if grid.at(moved) + change < 0 { panic("a flow moved a cell too far") }
+      for cell in [moved, grid.row_end(moved.row), grid.column_end(moved.column), grid.corner()] {
+        changes.get_or_insert(cell, 0) += change
+      }
     }
   }
 
-  if changes_published_total(grid, hidden, guess) { panic("a flow changed a published total") }
-  count_in(grid, guess, place)
-}
-
-fn changes_published_total(grid: Grid, hidden: Set<Place>, guess: [List<Size>]) -> Bool {
-  claim if has_same_shape(grid, guess) { result == not keeps_totals(grid, hidden, guess) }
-
-  row_sums = guess.map(line => line.sum())
-  for row, total in grid.row_totals {
-    invariant every above in 0..row {
-      hidden.has(grid.row_end(above)) or guess[above].sum() == grid.row_totals[above]
-    }
-
-    if row_sums[row] != total and not hidden.has(grid.row_end(row)) { return true }
+  if changes.any((cell, change) => change != 0 and not hidden.has(cell)) {
+    panic("a flow changed a published total")
   }
 
-  column_sums = add_columns(guess, grid.width())
-  for column, total in grid.column_totals {
-    if column_sums[column] != total and not hidden.has(grid.column_end(column)) { return true }
-  }
-
-  row_sums.sum() != grid.grand_total and not hidden.has(grid.corner())
-}
-
-// This goes a row at a time, since going down each column is slow in a large table.
-fn add_columns(guess: [List<Size>], width: Size) -> List<Int> {
-  require every line in guess { line.size == width }
-  claim result.size == width
-  claim every column, sum in result { sum == guess.sum(line => line[column]) }
-
-  var sums = List.filled(width, 0)
-  for row, counts in guess {
-    invariant every column, sum in sums { sum == guess[..row].sum(line => line[column]) }
-
-    for column, edit sum in sums { sum += counts[column] }
-  }
-
-  sums
-}
-
-// A guess's count for an inner cell, or what it adds up to for a total.
-fn count_in(grid: Grid, guess: [List<Size>], place: Place) -> Int {
-  require grid.has(place) or grid.has_total(place)
-  claim if has_same_shape(grid, guess) {
-    result == value_at(guess, grid.width(), place.row, place.column)
-  }
-
-  if place == grid.corner() { return guess.sum(line => line.sum()) }
-  if place.row == grid.height() { return guess.sum(line => line[place.column]) }
-  if place.column == grid.width() { guess[place.row].sum() } else { guess[place.row][place.column] }
+  grid.at(place) + (changes.get(place) else 0)
 }
