@@ -55,8 +55,8 @@ pub fn cells_to_hide(grid: Grid, blanks: Blanks, goal: Goal) -> Set<Place>? {
 // The nodes that an inner cell joins to this one, as the first and the one after the last.
 fn across(grid: Grid, node: Size) -> (Size, Size) {
   columns = first_column_node(grid)
-  if node == grid.height() or node == columns + grid.width() { return (0, 0) }
-  if node < columns { (columns, columns + grid.width()) } else { (0, grid.height()) }
+  if node < grid.height() { return (columns, columns + grid.width()) }
+  if columns <= node < columns + grid.width() { (0, grid.height()) } else { (0, 0) }
 }
 
 // The least that any step to `finish` costs. It's none if there's no such step.
@@ -83,6 +83,11 @@ type Search {
   routes: List<Route?>,
   queue: Heap<(Cost, Size)> = Heap(),
 }
+  claim every found in @routes {
+    if found is some(route) and route.to_hide is some(cell) {
+      @grid.has(cell) and not @goal.kept_rows.has(cell.row)
+    }
+  }
 
 // This is Dijkstra's algorithm, but going along a whole row or column is slow. So each round
 // follows all the hidden cells first, and then tries to finish, which often rules out any other
@@ -129,6 +134,8 @@ fn Search.could_win(self, spent: Cost) -> Bool {
 
 // If the cell is hidden already, this changes nothing, since it was tried for free.
 inline fn Search.hide_between(edit self, node: Size, next: Size, spent: Cost) {
+  proved require across(@grid, node).0 <= next < across(@grid, node).1
+
   // Most nodes have a route that even a 0 can't beat, so the count needn't be looked up.
   if @routes[next] is some(known) and known.cost <= plus(spent, (1, 0)) { return }
 
@@ -137,6 +144,10 @@ inline fn Search.hide_between(edit self, node: Size, next: Size, spent: Cost) {
 }
 
 inline fn Search.offer(edit self, node: Size, route: Route) {
+  proved require if route.to_hide is some(cell) {
+    @grid.has(cell) and cell == crossing(@grid, route.previous, node).0
+  }
+
   if @routes[node] is some(known) and known.cost <= route.cost { return }
   if node != @finish and not @could_win(route.cost) { return }
   if not @goal.allows(@grid, route.previous, node) { return }

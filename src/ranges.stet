@@ -1,5 +1,5 @@
 // What a reader can work out about each hidden cell from the cells and totals that are published.
-part proofs/ranges
+part proofs/changes, proofs/ranges
 
 import parallel
 import ./blanks { Blanks, Shift }
@@ -151,13 +151,18 @@ fn count_after(grid: Grid, hidden: Set<Place>, place: Place, shift: Shift) -> Si
   claim could_be(grid, hidden, place, result)
 
   var changes = Map<Place, Int>()
+  spec var guess = grid.counts.map(line => line.map(count => Size(count)))
   for moved, change in shift {
+    invariant differs_by(grid, changes, guess)
+
     if not hidden.has(moved) { panic("a flow moved a published cell") }
     if grid.has(moved) {
-      if grid.at(moved) + change < 0 { panic("a flow moved a cell too far") }
-      for cell in [moved, grid.row_end(moved.row), grid.column_end(moved.column), grid.corner()] {
-        changes.get_or_insert(cell, 0) += change
-      }
+      count =
+        Size.of(changed(grid, changes, moved) + change) else panic("a flow moved a cell too far")
+      spec before = changes
+      add_change(edit changes, grid, moved, change)
+      proof one_cell_changes(grid, before, changes, guess, moved, count)
+      spec guess = with_count(guess, moved, count)
     }
   }
 
@@ -165,5 +170,24 @@ fn count_after(grid: Grid, hidden: Set<Place>, place: Place, shift: Shift) -> Si
     panic("a flow changed a published total")
   }
 
+  proof hidden_changes_are_possible(grid, hidden, changes, guess)
+  changed(grid, changes, place)
+}
+
+fn changed(grid: Grid, changes: Map<Place, Int>, place: Place) -> Int {
   grid.at(place) + (changes.get(place) else 0)
+}
+
+// Changes an inner cell and its three totals.
+fn add_change(edit changes: Map<Place, Int>, grid: Grid, cell: Place, change: Int) {
+  require grid.has(cell)
+  claim every place: Place {
+    (changes.get(place) else 0)
+      == ((old changes).get(place) else 0) + if includes(grid, place, cell) { change } else { 0 }
+  }
+
+  changes.get_or_insert(cell, 0) += change
+  changes.get_or_insert(grid.row_end(cell.row), 0) += change
+  changes.get_or_insert(grid.column_end(cell.column), 0) += change
+  changes.get_or_insert(grid.corner(), 0) += change
 }
