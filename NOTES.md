@@ -25,6 +25,7 @@ None. README.md gives the limits that the owner has accepted, with or without th
 12. Whenever `release` is given `--keep-row` and prints a table with any hidden cell, standard error
     ends with the warning to give out no other release. No other run prints it.
 13. `release` never prints a sum of hidden counts on standard error.
+14. A release that's run again moves no blank, so making the program faster mustn't change its output.
 
 ## Other rules
 - A sensitive cell is protected only if its lowest and highest possible counts are at least `--range`

@@ -48,15 +48,21 @@ the hidden cells, and `audit` prints their true counts.
 
 On 200 invented 12 × 8 tables, the cycles hid 994 extra cells. The rectangles hid 1,808, and failed
 the audit in 31 tables. The search is greedy, so it may not find the fewest. The time grows with the
-square of the table's size, and with the number of sensitive cells. On four cores:
+table's size, and with the number of sensitive cells. On four cores:
 
 | Table | Sensitive cells | Seconds |
 |-|-|-|
-| 600 × 20 | 800 | 1 |
-| 100 × 100 | 8,600 | 19 |
-| 2,400 × 20 | 4,000 | 17 |
-| 2,400 × 20 | 16,000 | 83 |
-| 1,000 × 1,000 | 1,000 | 60 |
+| 600 × 20 | 800 | 0.4 |
+| 100 × 100 | 8,600 | 4 |
+| 2,400 × 20 | 4,000 | 7 |
+| 2,400 × 20 | 16,000 | 26 |
+| 1,000 × 1,000 | 900 | 3 |
+| Home by workplace, 1,200 × 1,200 | 23,750 | 5 |
+| Small area by sex, 50,000 × 2 | 2,500 | 96 |
+
+Most of that is usually the old module's, as about 85 s of the last is. The old module is slowest where
+a table is mostly zeros, and has sensitive counts as large as the range, such as a 5 by default. A
+600 × 600 table of home by workplace with two 5s in each row takes it three minutes.
 
 A range that's well above most counts is slower still, and can take minutes.
 
@@ -161,11 +167,12 @@ src/main.stet, and src/rules.stet says what they mean for a reader.
 **Checked on every run,** with a proof that the check can't be skipped.
 - Every small count and total is hidden. So is any other cell that Python flagged.
 - A reader can't narrow any of those to less than the required range, or tell that it's below the
-  threshold. To show that, the audit builds two tables for each that fit all that's printed.
+  threshold. To show that, the audit finds two tables for each, and checks that they fit all that's
+  printed.
 - `release` refuses a table as unsafe only if no choice of inner cells outside the kept rows could
   protect it. With `--hide-totals`, neither `release` nor `audit` refuses one as unsafe.
 
-If Python misses a small count, the run exits with 3. If the audit builds a table that doesn't fit, or a
+If Python misses a small count, the run exits with 3. If the audit finds a table that doesn't fit, or a
 refusal would be needless, the run panics (exit code 101). Either way, no table is printed.
 
 **Only tested:**
@@ -176,6 +183,7 @@ refusal would be needless, the run panics (exit code 101). Either way, no table 
   An `unbounded` cell is checked on every run to span 4,294,967,295. That it has no bound is tested.
 - The cycles protect a table whenever any choice of cells outside the kept rows could, and each extra
   blank is needed.
+- The cycles hide the same cells as in earlier versions, and national tables are released in good time.
 - `--keep-row` is refused as a bad option just when it should be.
 - Which extra totals are hidden, and that `--hide-totals` changes nothing where it isn't needed.
 - The options, including each `--keep-row` label, are read as you typed them, with the right defaults.
@@ -185,4 +193,4 @@ refusal would be needless, the run panics (exit code 101). Either way, no table 
   prints, and `invent`.
 
 The proofs rely on the claims of Stet's own libraries, such as its CSV reader and writer. They assume
-nothing about Python's answers, or that the flow library finds the right flows.
+nothing about Python's answers, or that the right flows are found.
