@@ -782,3 +782,22 @@ test "whatever a release says on standard error, it counts only cells" (seed: u3
 }
 
 const not_digit = ascii_set_where(c => c is not '0'..='9')
+
+// test/national.py has these two tables at their real sizes.
+test "a table of home by workplace loses just its sensitive cells" with scenarios {
+  grid =
+    Grid.of(List.filled_by(24, i => List.filled_by(24, j => Count(300 / (1 + (i - j) * (i - j))))))
+  with_tool(() => {
+    outcome = run_command("release", input: written(grid, Set()))
+    expect outcome.exit_code == 0 and outcome.stdout == written(grid, Set.of(small_cells(grid, 6)))
+  })
+}
+
+test "a table of small area by sex loses each row that has a small count" with scenarios {
+  grid = Grid.of(List.filled_by(105, i => [Count(1 + i % 100), Count(40 + i % 23)]))
+  hidden = Set.of(places(grid).filter(place => place.row % 100 < 5))
+  with_tool(() => {
+    outcome = run_command("release", input: written(grid, Set()))
+    expect outcome.exit_code == 0 and outcome.stdout == written(grid, hidden)
+  })
+}
