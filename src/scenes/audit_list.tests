@@ -93,8 +93,12 @@ test "the audit and the summary count a hidden total as a cell" with scenarios {
   })
 }
 
-test "the audit says where nothing bounds a cell" with scenarios {
-  input = "Area,Bus,Total\nHaast,3,3\nTotal,3,3\n"
+test "the audit says where nothing bounds a cell, and its summary has the sums" with scenarios {
+  input = each(
+    "Area,Bus,Total\nHaast,3,3\nTotal,3,3\n",
+    "Area,Bus,Bicycle,Total\nHaast,3,0,3\nTotal,3,0,3\n",
+  )
+
   with_tool(() => {
     expect run_command("audit --hide-totals", input: input) == CommandResult {
       stdout: """

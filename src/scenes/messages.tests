@@ -5,7 +5,7 @@ import ../grid { Count, Grid }
 import ../main { with_tool }
 import ../old_module { OldModule }
 import ../samples { marked, outside, places, random_kept_rows, small_cells, uneven_grid }
-import ./tables { blanks_in, written }
+import ./tables { blanks_in, keeping, written }
 
 const warning =
   "warning: give out no other release of this table, since two can together reveal a hidden count\n"
@@ -40,9 +40,9 @@ test "just the releases that keep a row and hide a cell warn, once and last" (se
   kept_rows = random_kept_rows(edit rng, grid, Set.of(small_cells(grid, threshold)))
   command = each("release", "audit")
   options = "--threshold {threshold} --range {rng.between(1, 6)} {each("", "--hide-totals")}"
-    + kept_rows.map(row => " --keep-row r{row}").join("")
   with_tool(() => {
-    outcome = run_command("{command} {options}", input: "S{written(grid, Set())}")
+    outcome =
+      run_command("{command} {options} {keeping(kept_rows)}", input: "S{written(grid, Set())}")
     is_due = command == "release"
       and outcome.exit_code == 0
       and not kept_rows.is_empty()
@@ -59,8 +59,9 @@ test "the help says to keep every customer's row in one release" with scenarios 
   })
 }
 
-// The four hidden cells have to be equal, so their sum would give away the 3.
-test "the summary of a release has no sums, but the audit's has" with scenarios {
+// The four hidden cells have to be equal, so their sum would give away the 3. audit_list.tests has
+// the audit of this table, with the sums.
+test "the summary of a release has no sums" with scenarios {
   input = "Area,Bus,Bicycle,Total\nHaast,3,0,3\nTotal,3,0,3\n"
   with_tool(() => {
     expect run_command("release --hide-totals", input: input) == CommandResult {
@@ -70,28 +71,6 @@ test "the summary of a release has no sums, but the audit's has" with scenarios 
         method      hidden cells  audit
         cycles                 4  passed, chosen
         rectangles             4  passed
-
-        """,
-    }
-
-    expect run_command("audit --hide-totals", input: input) == CommandResult {
-      stdout: """
-        method,row,column,count,low,high,status
-        cycles,Haast,Bus,3,0,unbounded,protected
-        cycles,Haast,Total,3,0,unbounded,protected
-        cycles,Total,Bus,3,0,unbounded,protected
-        cycles,Total,Total,3,0,unbounded,protected
-        rectangles,Haast,Bus,3,0,unbounded,protected
-        rectangles,Haast,Total,3,0,unbounded,protected
-        rectangles,Total,Bus,3,0,unbounded,protected
-        rectangles,Total,Total,3,0,unbounded,protected
-
-        """,
-      stderr: """
-        4 sensitive cells, required range 5
-        method      hidden cells  their sum  audit
-        cycles                 4         12  passed, chosen
-        rectangles             4         12  passed
 
         """,
     }
@@ -112,9 +91,8 @@ test "whatever a release says on standard error, it counts only cells" (seed: u3
   }
 
   command = "release --threshold {threshold} --range {range} {each("", "--hide-totals")}"
-    + kept_rows.map(row => " --keep-row r{row}").join("")
   with_tool(() => {
-    said = run_command(command, input: written(grid, Set())).stderr
+    said = run_command("{command} {keeping(kept_rows)}", input: written(grid, Set())).stderr
     for word in said.replace("required range {range}\n", "").split_in(not_digit) {
       if word.to_int() is some(number) { expect number <= places(grid).size + grid.totals().size }
     }

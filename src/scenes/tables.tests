@@ -12,6 +12,7 @@ pub const three_areas =
   "Area,Bus,Bicycle,Total\nHaast,3,40,43\nHokitika,20,30,50\nGreymouth,200,300,500\n"
     + "Total,223,370,593\n"
 
+// The table as CSV, with an S for each hidden cell. Its rows are labelled r0, r1 and so on.
 pub fn written(grid: Grid, hidden: Set<Place>) -> Text {
   var text = "{",c".repeat(grid.width())},Total\n"
   for row in 0..=grid.height() {
@@ -26,6 +27,9 @@ pub fn written(grid: Grid, hidden: Set<Place>) -> Text {
 
   text
 }
+
+// The options that keep these rows of a `written` table.
+pub fn keeping(rows: Set<Size>) -> Text { rows.map(row => "--keep-row r{row}").join(" ") }
 
 pub fn blanks_in(output: Str, among: [Place]) -> Set<Place> {
   fields = output.lines().map(line => line.split(',').list())
