@@ -60,6 +60,15 @@ fn protected_cells(grid: Grid, hidden: Set<Place>, requirement: Requirement) -> 
   Set.of(enough.map(range => range.place)).intersection(requirement.sensitive)
 }
 
+// Publishing any one of the extra blanks has to expose a cell that `hidden` protects.
+fn expect_every_extra_is_needed(grid: Grid, hidden: Set<Place>, requirement: Requirement) {
+  protected = protected_cells(grid, hidden, requirement)
+  for extra in hidden.difference(requirement.sensitive) {
+    fewer = hidden.difference(Set.of([extra]))
+    expect not protected_cells(grid, fewer, requirement).has_all(protected)
+  }
+}
+
 test "a cell is protected whenever hiding the whole table would protect it" (seed: u32) {
   var rng = random.new(seed)
   scale = each(1, 9_000_000)
@@ -85,12 +94,7 @@ test "publishing any extra blank would expose a sensitive cell" (seed: u32) {
     threshold: Count(rng.between(0, 20)),
   }
 
-  hidden = cycles(grid, requirement)
-  protected = protected_cells(grid, hidden, requirement)
-  for extra in hidden.difference(requirement.sensitive) {
-    fewer = hidden.difference(Set.of([extra]))
-    expect not protected_cells(grid, fewer, requirement).has_all(protected)
-  }
+  expect_every_extra_is_needed(grid, cycles(grid, requirement), requirement)
 }
 
 test "more inner cells are hidden so that a smaller total will do" {
@@ -121,10 +125,7 @@ test "if totals may be hidden, every cell is protected and every extra blank is 
 
   extras = hidden.difference(requirement.sensitive)
   expect extras.intersection(Set.of(grid.totals())) == Set.of(extra_totals(grid, requirement))
-  for extra in extras {
-    fewer = hidden.difference(Set.of([extra]))
-    expect protected_cells(grid, fewer, requirement) != requirement.sensitive
-  }
+  expect_every_extra_is_needed(grid, hidden, requirement)
 }
 
 test "a cycle goes around a kept row, even if that hides more" {
@@ -150,9 +151,7 @@ test "a cell is protected without the kept rows whenever all the others could do
   hidden = cycles(grid, requirement)
   protected = protected_cells(grid, hidden, requirement)
   expect allowed.has_all(hidden) and protected == protected_cells(grid, allowed, requirement)
-  for extra in hidden.difference(sensitive) {
-    expect protected_cells(grid, hidden.difference(Set.of([extra])), requirement) != protected
-  }
+  expect_every_extra_is_needed(grid, hidden, requirement)
 }
 
 // A word for each row, with its total, and one for the columns' totals.
