@@ -18,8 +18,15 @@ test "a table with no sensitive cells is unchanged" {
 
 test "nothing is released if neither method passes" { expect released(sample, range: 60) is none }
 
-// The cycles hide as many cells here, with a sum of 312 to the rectangles' 216.
+// The cycles hide seven cells here.
 test "the rectangles are released when they hide less" {
+  top = ",a,b,c,T\nw,9,27,54,90"
+  bottom = "z,44,31,23,98\nT,81,65,122,268"
+  expect released("{top}\nx,27,4,21,52\ny,1,3,24,28\n{bottom}")
+    == "{top}\nx,S,S,S,52\ny,S,S,S,28\n{bottom}"
+}
+
+test "if both methods hide the same cells, those are released" {
   header = ",a,b,c,d,T"
   totals = "T,346,208,55,310,919"
   expect released("{header}\nx,154,106,37,54,351\ny,170,100,16,241,527\nz,22,2,2,15,41\n{totals}")

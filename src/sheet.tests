@@ -19,8 +19,9 @@ test "a total that doesn't add up is refused" {
   expect refusal(",a,b,T\nx,1,2,3\nT,1,2,4") == "the totals don't add up to the grand total"
 }
 
-// The audit wouldn't know what a subtotal gives away.
-test "a table with a subtotal is refused" {
+// README.md warns of this, since the audit doesn't know what a subtotal gives away.
+test "a subtotal is read as any other row, so the totals have to count it again" {
+  expect refusal(",a,T\nx,1,1\ny,7,7\nx and y,8,8\nz,9,9\nT,25,25") == "accepted"
   expect refusal(",a,T\nx,1,1\ny,7,7\nx and y,8,8\nz,9,9\nT,17,17")
     == `column "a" doesn't add up to the total in the last row`
 }
