@@ -171,3 +171,46 @@ test "the audit shows that a kept row's total isn't hidden" with scenarios {
       """
   })
 }
+
+test "the audit still prints its list if neither method passes" with scenarios {
+  input = "Area,Bus,Bicycle,Total\nHaast,2,20,22\nTotal,2,20,22\n"
+  with_tool(() => {
+    expect run_command("audit", input: input) == CommandResult {
+      exit_code: 1,
+      stdout: """
+        method,row,column,count,low,high,status
+        cycles,Haast,Bus,2,2,2,exposed
+        rectangles,Haast,Bus,2,2,2,exposed
+
+        """,
+      stderr: """
+        1 sensitive cell, required range 5
+        method      hidden cells  their sum  audit
+        cycles                 1          2  failed, 1 exposed
+        rectangles             1          2  failed, 1 exposed
+        withhold: neither method passed the audit, so no table can be released; try --hide-totals
+
+        """,
+    }
+  })
+}
+
+test "the audit marks a label that a spreadsheet would take for a formula" with scenarios {
+  input = "Area,Bus,Bicycle,Total\n=Haast,3,40,43\nRoss,20,30,50\nTotal,23,70,93\n"
+  with_tool(() => {
+    outcome = run_command("audit", input: input)
+    expect outcome.exit_code == 0
+    expect outcome.stdout == """
+      method,row,column,count,low,high,status
+      "cycles","'=Haast","Bus","3","0","23","protected"
+      "cycles","'=Haast","Bicycle","40","20","43","extra"
+      cycles,Ross,Bus,20,0,23,extra
+      cycles,Ross,Bicycle,30,27,50,extra
+      "rectangles","'=Haast","Bus","3","0","23","protected"
+      "rectangles","'=Haast","Bicycle","40","20","43","extra"
+      rectangles,Ross,Bus,20,0,23,extra
+      rectangles,Ross,Bicycle,30,27,50,extra
+
+      """
+  })
+}

@@ -45,7 +45,10 @@ test "a count that only the kept rows could protect is refused, or costs totals"
 
     audited = run_command("audit {options}", input: three_areas)
     expect audited.exit_code == 1 and audited.stdout.contains("cycles,Haast,Bus,3,3,3,exposed\n")
-    expect run_command("release {options} --hide-totals", input: three_areas).stdout
+
+    released = run_command("release {options} --hide-totals", input: three_areas)
+    expect released.exit_code == 0 and released.stderr.contains("warning")
+    expect released.stdout
       == "Area,Bus,Bicycle,Total\nHaast,S,S,43\nHokitika,20,30,50\nGreymouth,200,300,500\n"
         + "Total,S,S,593\n"
   })

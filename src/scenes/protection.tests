@@ -29,6 +29,24 @@ test "the example is released" with scenarios {
   })
 }
 
+test "the rectangles are chosen if they hide fewer cells" with scenarios {
+  top = "Area,Bus,Bicycle,Walk,Total\nHokitika,9,27,54,90"
+  bottom = "Greymouth,44,31,23,98\nTotal,81,65,122,268\n"
+  input = "{top}\nRoss,27,4,21,52\nHaast,1,3,24,28\n{bottom}"
+  with_tool(() => {
+    expect run_command("release", input: input) == CommandResult {
+      stdout: "{top}\nRoss,S,S,S,52\nHaast,S,S,S,28\n{bottom}",
+      stderr: """
+        3 sensitive cells, required range 5
+        method      hidden cells  audit
+        cycles                 7  passed
+        rectangles             6  passed, chosen
+
+        """,
+    }
+  })
+}
+
 test "by default a 5 is sensitive, and a 6 isn't" with scenarios {
   (count, picture) = each((5, "xx xx"), (6, ""))
   grid = Grid.of([[Count(count), 10], [10, 10]])
