@@ -1,4 +1,4 @@
-import ./samples { marked }
+import ./samples { asking, marked }
 
 // Only the 2 at the top left is sensitive.
 fn audit_of(
@@ -8,7 +8,8 @@ fn audit_of(
   method: Method = :cycles,
 ) -> Audit {
   grid = Grid.of([[2, 50, 7], [60, 70, 80], [8, 90, 9]])
-  Audit.of(grid, Requirement { sensitive: marked("x"), threshold, range }, method, marked(picture))
+  requirement = Requirement { request: asking(threshold, range), sensitive: marked("x") }
+  Audit.of(grid, requirement, method, marked(picture))
 }
 
 fn winner(cycles: Str, rectangles: Str) -> Method? {

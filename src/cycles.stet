@@ -1,6 +1,6 @@
 // The new method: protect each sensitive cell with cheap cycles that reuse the blanks so far. This
 // only proposes cells to hide, and the audit decides whether they're enough.
-import ./audit { Requirement }
+import ./requirement { Requirement }
 import ./blanks { Blanks, Direction, Shift }
 import ./cheapest_cycle { Goal }
 import ./grid { Grid, Place }
@@ -14,9 +14,9 @@ pub fn cycles(grid: Grid, requirement: Requirement) -> Set<Place> {
     publishes_totals(grid, result)
   }
 
-  claim if publishes_rows(requirement.kept_rows, requirement.sensitive)
-      and not requirement.kept_rows.has(grid.height()) {
-    publishes_rows(requirement.kept_rows, result)
+  claim if publishes_rows(requirement.request.kept_rows, requirement.sensitive)
+      and not requirement.request.kept_rows.has(grid.height()) {
+    publishes_rows(requirement.request.kept_rows, result)
   }
 
   sensitive = requirement.sensitive
@@ -24,7 +24,7 @@ pub fn cycles(grid: Grid, requirement: Requirement) -> Set<Place> {
   if requirement.may_hide_totals { hidden.extend(extra_totals(grid, requirement)) }
 
   var plan = Plan(grid, hidden, requirement)
-  rest = grid.emptying(requirement.kept_rows) else grid
+  rest = grid.emptying(requirement.request.kept_rows) else grid
   protectable = sensitive.keys().filter(place => {
     requirement.may_hide_totals or requirement.is_met_by(widest_range(rest, place))
   })
@@ -44,7 +44,8 @@ spec fn Plan.adds_no_total_or_kept_cell_to(self, earlier: Plan) -> Bool {
   identical(@grid, earlier.grid)
     and identical(@requirement, earlier.requirement)
     and every place in @hidden {
-      earlier.hidden.has(place) or @grid.has(place) and not @requirement.kept_rows.has(place.row)
+      earlier.hidden.has(place)
+        or @grid.has(place) and not @requirement.request.kept_rows.has(place.row)
     }
 }
 
@@ -58,8 +59,8 @@ data Spread {
 
 // A cell has to rise to the threshold. The rest of its range may lie in either direction.
 fn Plan.spread(self, place: Place, fixed: Place? = none) -> Spread {
-  rise = max(@requirement.threshold - @grid.at(place), 0)
-  either_way = max(@requirement.range - rise, 0)
+  rise = max(@requirement.request.threshold - @grid.at(place), 0)
+  either_way = max(@requirement.request.range - rise, 0)
   down = @blanks.move(place, :down, limit: either_way, fixed: fixed)
   rest = either_way - down[place].abs()
   up = @blanks.move(place, :up, limit: rise + rest, fixed: fixed)
@@ -95,7 +96,7 @@ fn Plan.cost_per_gain(edit self, place: Place, spread: Spread, cells: Set<Place>
 // covers the whole shortfall, then half of it, and so on down to 1.
 fn Plan.candidates(self, place: Place, spread: Spread) -> List<Set<Place>> {
   claim every cells in result {
-    publishes_totals(@grid, cells) and publishes_rows(@requirement.kept_rows, cells)
+    publishes_totals(@grid, cells) and publishes_rows(@requirement.request.kept_rows, cells)
   }
 
   var found = List<Set<Place>>()
@@ -106,7 +107,7 @@ fn Plan.candidates(self, place: Place, spread: Spread) -> List<Set<Place>> {
     moved = if direction is :up { spread.up[place] } else { -spread.down[place] }
     shift = library_move(@grid, @hidden, place, direction, limit: moved)
     while amount > 0 {
-      goal = Goal { place, direction, amount, shift, kept_rows: @requirement.kept_rows }
+      goal = Goal { place, direction, amount, shift, kept_rows: @requirement.request.kept_rows }
       if cheapest_cycle.cells_to_hide(@grid, @blanks, goal) is some(cells) {
         found.push_unique(cells)
       }

@@ -3,12 +3,13 @@ import random
 import sha256
 import ./grid { Count, max_count }
 import ./ranges { possible_ranges }
+import ./requirement { Request }
 import ./samples {
-  marked, outside, places, protecting_small, random_grid, random_kept_rows, uneven_grid,
+  asking, marked, outside, places, protecting_small, random_grid, random_kept_rows, uneven_grid,
 }
 
 fn protecting(picture: Str, range: Count, threshold: Count = 6) -> Requirement {
-  Requirement { sensitive: marked(picture), threshold, range }
+  Requirement { request: asking(threshold, range), sensitive: marked(picture) }
 }
 
 test "a lone cell gets the cheapest rectangle" {
@@ -51,10 +52,15 @@ test "nothing more is hidden for a cell that the totals give away" {
   expect cycles(grid, protecting("x", range: 5, threshold: 14)) == marked("x")
 }
 
+fn random_request(edit rng: random.Rng, max_threshold: Int, max_range: Int) -> Request {
+  range = Count(rng.between(1, max_range))
+  asking(Count(rng.between(0, max_threshold)), range)
+}
+
 fn protected_cells(grid: Grid, hidden: Set<Place>, requirement: Requirement) -> Set<Place> {
   enough = possible_ranges(grid, hidden).filter(range => {
     high = range.high else return true
-    high - range.low >= requirement.range and high >= requirement.threshold
+    high - range.low >= requirement.request.range and high >= requirement.request.threshold
   })
 
   Set.of(enough.map(range => range.place)).intersection(requirement.sensitive)
@@ -75,8 +81,7 @@ test "a cell is protected whenever hiding the whole table would protect it" (see
   grid = random_grid(edit rng, max_side: 6, largest: 12 * scale)
   requirement = Requirement {
     sensitive: Set.of(rng.sample(places(grid), rng.between(1, 8))),
-    range: Count(rng.between(1, 25 * scale)),
-    threshold: Count(rng.between(0, 25 * scale)),
+    request: random_request(edit rng, max_threshold: 25 * scale, max_range: 25 * scale),
   }
 
   hidden = cycles(grid, requirement)
@@ -90,8 +95,7 @@ test "publishing any extra blank would expose a sensitive cell" (seed: u32) {
   grid = random_grid(edit rng, max_side: 6, largest: 12)
   requirement = Requirement {
     sensitive: Set.of(rng.sample(places(grid), rng.between(1, 8))),
-    range: Count(rng.between(1, 15)),
-    threshold: Count(rng.between(0, 20)),
+    request: random_request(edit rng, max_threshold: 20, max_range: 15),
   }
 
   expect_every_extra_is_needed(grid, cycles(grid, requirement), requirement)
@@ -116,11 +120,11 @@ test "if totals may be hidden, every cell is protected and every extra blank is 
   range = Count(rng.between(1, each(8, 40, max_count)))
   var requirement = protecting_small(grid, Count(rng.between(2, 10)), range)
   if each(false, true) {
-    requirement.kept_rows = random_kept_rows(edit rng, grid, requirement.sensitive)
+    requirement.request.kept_rows = random_kept_rows(edit rng, grid, requirement.sensitive)
   }
 
   hidden = cycles(grid, requirement)
-  expect not hidden.any(place => requirement.kept_rows.has(place.row))
+  expect not hidden.any(place => requirement.request.kept_rows.has(place.row))
   expect protected_cells(grid, hidden, requirement) == requirement.sensitive
 
   extras = hidden.difference(requirement.sensitive)
@@ -130,24 +134,21 @@ test "if totals may be hidden, every cell is protected and every extra blank is 
 
 test "a cycle goes around a kept row, even if that hides more" {
   grid = Grid.of([[2, 50], [60, 70], [6, 0], [6, 0]])
-  requirement = protecting("x", range: 12)
+  var requirement = protecting("x", range: 12)
   expect cycles(grid, requirement) == marked("xx xx")
-  expect cycles(grid, Requirement { ..requirement, kept_rows: Set.of([1]) })
-    == marked("xx .. xx xx")
+  requirement.request.kept_rows = Set.of([1])
+  expect cycles(grid, requirement) == marked("xx .. xx xx")
 }
 
 test "a cell is protected without the kept rows whenever all the others could do it" (seed: u32) {
   var rng = random.new(seed)
   grid = random_grid(edit rng, max_side: 6, largest: 12)
   sensitive = Set.of(rng.sample(places(grid), rng.between(1, 3)))
-  requirement = Requirement {
-    sensitive,
-    range: Count(rng.between(1, 15)),
-    threshold: Count(rng.between(0, 20)),
-    kept_rows: random_kept_rows(edit rng, grid, sensitive),
-  }
+  var request = random_request(edit rng, max_threshold: 20, max_range: 15)
+  request.kept_rows = random_kept_rows(edit rng, grid, sensitive)
+  requirement = Requirement { request, sensitive }
 
-  allowed = Set.of(outside(requirement.kept_rows, places(grid)))
+  allowed = Set.of(outside(request.kept_rows, places(grid)))
   hidden = cycles(grid, requirement)
   protected = protected_cells(grid, hidden, requirement)
   expect allowed.has_all(hidden) and protected == protected_cells(grid, allowed, requirement)
@@ -177,7 +178,7 @@ test "the cycles hide the same cells that they always have" {
     grid = if round % 2 == 0 { random_grid(edit rng, 12, 12) } else { uneven_grid(edit rng, 12) }
     var requirement = protecting_small(grid, Count(rng.between(2, 6)), Count(rng.between(1, 40)))
     if round % 3 == 0 {
-      requirement.kept_rows = random_kept_rows(edit rng, grid, requirement.sensitive)
+      requirement.request.kept_rows = random_kept_rows(edit rng, grid, requirement.sensitive)
     }
 
     pictures.add("{picture_of(grid, cycles(grid, requirement))}\n")

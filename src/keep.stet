@@ -1,5 +1,6 @@
 // Finds the rows that --keep-row names, and refuses any that couldn't be shown in full.
 import ./grid { Count, Place }
+import ./requirement { Request }
 import ./rules { is_named }
 import ./sheet { Sheet }
 
@@ -52,29 +53,26 @@ spec fn is_keepable(sheet: Sheet, row: Size, threshold: Count, flagged: Set<Plac
 }
 
 // A sensitive count has to be hidden, whoever asks for its row.
-pub fn check_keepable(
-  sheet: Sheet,
-  rows: Set<Size>,
-  threshold: Count,
-  flagged: Set<Place> = Set(),
-) {
-  require every row in rows { row < sheet.grid.height() }
-  claim succeeds == every row in rows { is_keepable(sheet, row, threshold, flagged) }
+pub fn check_keepable(sheet: Sheet, request: Request, flagged: Set<Place> = Set()) {
+  require every row in request.kept_rows { row < sheet.grid.height() }
+  claim succeeds
+    == every row in request.kept_rows { is_keepable(sheet, row, request.threshold, flagged) }
 
+  rows = request.kept_rows
   for row, counts in sheet.grid.counts {
     invariant every above in 0..row {
-      if rows.has(above) { is_keepable(sheet, above, threshold, flagged) }
+      if rows.has(above) { is_keepable(sheet, above, request.threshold, flagged) }
     }
 
     if not rows.has(row) { continue }
 
     for column, count in counts {
       invariant every left in 0..column {
-        not (1 <= counts[left] < threshold) and not flagged.has(Place { row, column: left })
+        not (1 <= counts[left] < request.threshold) and not flagged.has(Place { row, column: left })
       }
 
       place = Place { row, column }
-      if 0 < count < threshold or flagged.has(place) {
+      if request.is_small(count) or flagged.has(place) {
         (label, heading) = sheet.labels(place)
         fail CannotKeep {
           label,

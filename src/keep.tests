@@ -1,4 +1,4 @@
-import ./samples { marked }
+import ./samples { asking, marked }
 
 fn labelled(labels: [Str]) -> Sheet {
   Sheet.parse("Area,a,b,T\n{labels.map(label => "{label},0,0,0\n").join("")}Total,0,0,0")
@@ -34,9 +34,13 @@ test "a row may share its label with the header or the last row, but not with an
 
 test "the first sensitive count in a kept row is named" {
   sheet = Sheet.parse(",a,b,T\nw,1,9,10\nx,0,6,6\ny,9,7,16\nz,2,2,4\nT,12,24,36")
-  check_keepable(sheet, Set.of([1]), threshold: 6, flagged: marked("x. .. .x xx"))
+  check_keepable(sheet, asking(kept_rows: Set.of([1])), flagged: marked("x. .. .x xx"))
   (threshold, flagged) = each((8, ""), (1, "x. .. .x xx"))
-  expect check_keepable(sheet, Set.of([3, 2]), Count(threshold), marked(flagged)) fails CannotKeep {
+  expect check_keepable(
+    sheet,
+    asking(Count(threshold), kept_rows: Set.of([3, 2])),
+    marked(flagged),
+  ) fails CannotKeep {
     label: "y",
     reason: `its count in column "b" is sensitive, and has to be hidden`,
   }

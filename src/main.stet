@@ -2,9 +2,7 @@
 import cli
 import io
 import system
-import ./audit {
-  cannot_be_safe, choose, exposed_small_count, has_unprotectable_count, totals_leave_room,
-}
+import ./audit { choose, exposed_small_count, has_unprotectable_count, totals_leave_room }
 import ./grid { max_count }
 import ./invent { invented_table, max_cells }
 import ./keep { CannotKeep, are_named, check_keepable, rows_labelled }
@@ -12,6 +10,7 @@ import ./old_module { PythonFailed }
 import ./ranges { Exposure }
 import ./release { Comparison }
 import ./report
+import ./requirement { Request, cannot_be_safe }
 import ./rules { protects, shows_every_total, shows_named_rows }
 import ./sheet { InvalidTable, Sheet, is_csv_of, to_csv }
 
@@ -80,11 +79,8 @@ claim before io.report(exit_code, _) {
 }
 
 spec fn is_safe_release(output: [u8], options: Options) -> Bool {
-  any Comparison.of(sheet, threshold, range, _, _) returned comparison {
-    was_read(options.file, sheet.fields)
-      and threshold == options.threshold
-      and range == options.range
-      and are_named(comparison.requirement.kept_rows, sheet, options.kept_labels())
+  any Comparison.of(sheet, _) returned comparison {
+    is_as_given(options, sheet, comparison.requirement.request)
       and comparison.safe_table() is some(shown)
       and is_csv_of(output, shown)
       and protects(sheet.fields, shown, options.threshold, options.range)
@@ -95,22 +91,26 @@ spec fn is_safe_release(output: [u8], options: Options) -> Bool {
 }
 
 spec fn cannot_protect_counts(options: Options) -> Bool {
-  any rows_labelled(sheet, _) returned kept_rows {
-    was_read(options.file, sheet.fields)
-      and are_named(kept_rows, sheet, options.kept_labels())
-      and has_unprotectable_count(sheet.grid, options.threshold, options.range, kept_rows)
+  any read_input(_) returned (sheet, request) {
+    is_as_given(options, sheet, request) and has_unprotectable_count(sheet.grid, request)
   }
 }
 
 // Python may flag more than the small counts.
 spec fn cannot_protect_flags(options: Options) -> Bool {
-  any Comparison.of(sheet, threshold, range, _, _) returned comparison {
-    was_read(options.file, sheet.fields)
-      and threshold == options.threshold
-      and range == options.range
-      and are_named(comparison.requirement.kept_rows, sheet, options.kept_labels())
+  any Comparison.of(sheet, _) returned comparison {
+    is_as_given(options, sheet, comparison.requirement.request)
       and cannot_be_safe(sheet.grid, comparison.requirement)
   }
+}
+
+// Whether these are the table and the request that the command line gave.
+spec fn is_as_given(options: Options, sheet: Sheet, request: Request) -> Bool {
+  was_read(options.file, sheet.fields)
+    and request.threshold == options.threshold
+    and request.range == options.range
+    and request.hide_totals == options.hide_totals
+    and are_named(request.kept_rows, sheet, options.kept_labels())
 }
 
 spec fn was_read(file: cli.File?, fields: [List<Text>]) -> Bool {
@@ -129,40 +129,51 @@ fn print_release(options: Options) {
   }
 
   // The methods can take minutes, so they aren't run if the totals rule out every result.
-  claim before Comparison.of(searched, _, _, _, kept) {
+  claim before Comparison.of(searched, asked) {
     options.hide_totals
       or totals_leave_room(
-        searched.grid.emptying(kept) else searched.grid,
+        searched.grid.emptying(asked.kept_rows) else searched.grid,
         options.threshold,
         options.range,
       )
   }
 
-  sheet = read_sheet(options.file)
-  kept_rows = rows_to_keep(sheet, options)
-  if not options.hide_totals
-      and exposed_small_count(sheet.grid, options.threshold, options.range, kept_rows)
-        is some((place, exposure)) {
+  (sheet, request) = read_input(options)
+  if not request.hide_totals
+      and exposed_small_count(sheet.grid, request) is some((place, exposure)) {
     (row, column) = sheet.labels(place)
-    fail ExposedByTotals { row, column, exposure, has_kept_rows: not kept_rows.is_empty() }
+    fail ExposedByTotals { row, column, exposure, has_kept_rows: not request.kept_rows.is_empty() }
   }
 
-  comparison =
-    Comparison.of(sheet, options.threshold, options.range, options.hide_totals, kept_rows)
+  comparison = Comparison.of(sheet, request)
   io.print_error(report.summary(comparison))
   fields = comparison.safe_table() else fail NoSafeTable {}
   io.write_stdout(to_csv(fields))
-  if not kept_rows.is_empty() and comparison.hides_any_cell() { io.print_error(report.warning) }
+  if not request.kept_rows.is_empty() and comparison.hides_any_cell() {
+    io.print_error(report.warning)
+  }
 }
 
 fn print_audit(options: Options) {
-  sheet = read_sheet(options.file)
-  kept_rows = rows_to_keep(sheet, options)
-  comparison =
-    Comparison.of(sheet, options.threshold, options.range, options.hide_totals, kept_rows)
+  (sheet, request) = read_input(options)
+  comparison = Comparison.of(sheet, request)
   io.print_error(report.summary(comparison, with_sums: true))
   io.write_stdout(report.cell_ranges(comparison))
   if choose(comparison.audits) is none { fail NoSafeTable {} }
+}
+
+fn read_input(options: Options) -> (Sheet, Request) {
+  sheet = read_sheet(options.file)
+  request = Request {
+    threshold: options.threshold,
+    range: options.range,
+    hide_totals: options.hide_totals,
+    kept_rows: rows_labelled(sheet, options.kept_labels()),
+  }
+
+  // Small counts are looked for now, since `release` may refuse a table before Python flags any.
+  check_keepable(sheet, request)
+  (sheet, request)
 }
 
 fn read_sheet(file: cli.File?) -> Sheet {
@@ -177,13 +188,6 @@ fn read_sheet(file: cli.File?) -> Sheet {
 // Each label as it was typed.
 fn Options.kept_labels(self) -> List<List<u8>> {
   @keep_row.map(label => system.raw_name_bytes(label.text()))
-}
-
-// Small counts are looked for now, since `release` may refuse a table before Python flags any.
-fn rows_to_keep(sheet: Sheet, options: Options) -> Set<Size> {
-  rows = rows_labelled(sheet, options.kept_labels())
-  check_keepable(sheet, rows, options.threshold)
-  rows
 }
 
 fn run(command: Command) {

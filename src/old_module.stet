@@ -3,6 +3,7 @@ import glue
 import tasks
 import ./grid { Count, Grid, Place }
 import ./ranges { publishes_rows, publishes_totals }
+import ./requirement { Request }
 
 pub port OldModule {
   flag_sensitive(counts: [List<Count>], threshold: Count) readonly -> List<Place>
@@ -22,9 +23,9 @@ pub spec fn has_small_counts(cells: Set<Place>, grid: Grid, threshold: Count) ->
   }
 }
 
-pub fn sensitive_cells(grid: Grid, threshold: Count) -> Set<Place> {
+pub fn sensitive_cells(grid: Grid, request: Request) -> Set<Place> {
   // Whatever Python answers, no small count is left out.
-  claim if succeeds { has_small_counts(result, grid, threshold) }
+  claim if succeeds { has_small_counts(result, grid, request.threshold) }
 
   claim if succeeds { publishes_totals(grid, result) }
 
@@ -32,27 +33,31 @@ pub fn sensitive_cells(grid: Grid, threshold: Count) -> Set<Place> {
   claim if succeeds {
     any OldModule.flag_sensitive(counts, asked) returned flags {
       counts == grid.counts
-        and asked == threshold
+        and asked == request.threshold
         and every place: Place { result.has(place) == flags.has(place) }
     }
   }
 
   flagged = Set.of(
-    cells_from(grid.height(), grid.width(), () => OldModule.flag_sensitive(grid.counts, threshold))
+    cells_from(
+      grid.height(),
+      grid.width(),
+      () => OldModule.flag_sensitive(grid.counts, request.threshold),
+    )
   )
-  if misses_small_count(flagged, grid, threshold) {
+  if misses_small_count(flagged, grid, request) {
     fail PythonFailed { reason: "it didn't flag every count below the threshold" }
   }
 
   flagged
 }
 
-fn misses_small_count(flagged: Set<Place>, grid: Grid, threshold: Count) -> Bool {
-  claim result == not has_small_counts(flagged, grid, threshold)
+fn misses_small_count(flagged: Set<Place>, grid: Grid, request: Request) -> Bool {
+  claim result == not has_small_counts(flagged, grid, request.threshold)
 
   for row, counts in grid.counts {
     for column, count in counts {
-      if 0 < count < threshold and not flagged.has(Place { row, column }) { return true }
+      if request.is_small(count) and not flagged.has(Place { row, column }) { return true }
     }
   }
 
@@ -60,32 +65,32 @@ fn misses_small_count(flagged: Set<Place>, grid: Grid, threshold: Count) -> Bool
 }
 
 // The old module knows nothing of kept rows, so it's given a table that has only the others.
-pub fn rectangles(
-  grid: Grid,
-  sensitive: Set<Place>,
-  required_range: Count,
-  kept_rows: Set<Size> = Set(),
-) -> Set<Place> {
-  require every place in sensitive { grid.has(place) and not kept_rows.has(place.row) }
+pub fn rectangles(grid: Grid, sensitive: Set<Place>, request: Request) -> Set<Place> {
+  require every place in sensitive { grid.has(place) and not request.kept_rows.has(place.row) }
   claim if succeeds {
-    publishes_totals(grid, result) and publishes_rows(kept_rows, result)
+    publishes_totals(grid, result) and publishes_rows(request.kept_rows, result)
   }
 
   // The result is just what Python hid, so there's none if Python failed.
   claim if succeeds {
-    rows = grid.rows_except(kept_rows)
+    rows = grid.rows_except(request.kept_rows)
     any OldModule.hide_rectangles(counts, cells, asked) returned hidden {
       counts == rows.map(row => grid.counts[row])
         and in_whole_table(cells, rows) == sensitive.keys()
-        and asked == required_range
+        and asked == request.range
         and every place: Place { result.has(place) == in_whole_table(hidden, rows).has(place) }
     }
   }
 
-  rows = grid.rows_except(kept_rows)
+  rows = grid.rows_except(request.kept_rows)
 
   // With no kept rows, this saves copying the table.
-  counts = if kept_rows.is_empty() { grid.counts } else { rows.map(row => grid.counts[row]) }
+  counts = if request.kept_rows.is_empty() {
+    grid.counts
+  } else {
+    rows.map(row => grid.counts[row])
+  }
+
   cells = sensitive.keys()
     .map(place => Place { ..place, row: rows.partition_point(row => row < place.row) })
   prove every place in sensitive {
@@ -96,7 +101,7 @@ pub fn rectangles(
   hidden = cells_from(
     rows.size,
     grid.width(),
-    () => OldModule.hide_rectangles(counts, cells, required_range),
+    () => OldModule.hide_rectangles(counts, cells, request.range),
   )
   Set.of(in_whole_table(hidden, rows))
 }

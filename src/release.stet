@@ -1,14 +1,13 @@
 // Runs both methods on a table, and gives out only a table that passed its audit.
 part proofs/release
 
-import ./audit {
-  Audit, Requirement, cannot_be_safe, choose, is_exposed_by_totals, is_safe, is_small_total,
-}
+import ./audit { Audit, choose, is_exposed_by_totals }
 import ./cycles { cycles }
 import ./grid { Count }
 import ./keep { check_keepable }
 import ./old_module
 import ./ranges { publishes_rows, publishes_totals }
+import ./requirement { Request, Requirement, cannot_be_safe, is_safe, is_small_total }
 import ./rules { protects, shows_every_total }
 import ./sheet { Sheet }
 
@@ -17,7 +16,9 @@ pub type Comparison {
   pub readonly requirement: Requirement,
   pub readonly audits: List<Audit>,
 }
-  claim old_module.has_small_counts(@requirement.sensitive, @sheet.grid, @requirement.threshold)
+  claim old_module.has_small_counts(
+    @requirement.sensitive, @sheet.grid, @requirement.request.threshold,
+  )
   claim if @requirement.may_hide_totals {
     has_small_totals(@sheet.grid, @requirement) and cannot_be_safe(@sheet.grid, @requirement)
   } else {
@@ -26,40 +27,33 @@ pub type Comparison {
   claim every audit in @audits {
     if audit.passed() { is_safe(@sheet.grid, @requirement, audit.hidden) }
   }
-  claim every audit in @audits { publishes_rows(@requirement.kept_rows, audit.hidden) }
+  claim every audit in @audits { publishes_rows(@requirement.request.kept_rows, audit.hidden) }
   claim @audits.any(audit => audit.passed()) or cannot_be_safe(@sheet.grid, @requirement)
 
 spec fn has_small_totals(grid: Grid, requirement: Requirement) -> Bool {
   every place: Place {
-    if is_small_total(grid, place, requirement.threshold) { requirement.sensitive.has(place) }
+    if is_small_total(grid, place, requirement.request.threshold) {
+      requirement.sensitive.has(place)
+    }
   }
 }
 
-pub fn Comparison.of(
-  sheet: Sheet,
-  threshold: Count,
-  range: Count,
-  hide_totals: Bool,
-  kept_rows: Set<Size> = Set(),
-) -> Comparison {
-  require every row in kept_rows { row < sheet.grid.height() }
+pub fn Comparison.of(sheet: Sheet, request: Request) -> Comparison {
+  require every row in request.kept_rows { row < sheet.grid.height() }
 
   // The audits are of this table, for the options that were asked for and the old module's flags.
   claim if succeeds {
-    identical(result.sheet, sheet)
-      and result.requirement.threshold == threshold
-      and result.requirement.range == range
-      and identical(result.requirement.kept_rows, kept_rows)
+    identical(result.sheet, sheet) and identical(result.requirement.request, request)
   }
 
   claim if succeeds {
     any old_module.sensitive_cells(grid, asked) returned flags {
       identical(grid, sheet.grid)
-        and asked == threshold
+        and identical(asked, request)
         and if result.requirement.may_hide_totals {
           every place: Place {
             result.requirement.sensitive.has(place)
-              == (flags.has(place) or is_small_total(grid, place, threshold))
+              == (flags.has(place) or is_small_total(grid, place, request.threshold))
           }
         } else {
           identical(result.requirement.sensitive, flags)
@@ -70,12 +64,12 @@ pub fn Comparison.of(
   // Totals may be hidden only with the option, and if the flagged cells can't be protected
   // otherwise.
   claim if succeeds and result.requirement.may_hide_totals {
-    hide_totals and any old_module.sensitive_cells(_, _) returned flags {
-      cannot_be_safe(sheet.grid, Requirement { sensitive: flags, threshold, range, kept_rows })
+    request.hide_totals and any old_module.sensitive_cells(_, _) returned flags {
+      cannot_be_safe(sheet.grid, Requirement { request, sensitive: flags })
     }
   }
 
-  claim if succeeds and hide_totals { result.audits.any(audit => audit.passed()) }
+  claim if succeeds and request.hide_totals { result.audits.any(audit => audit.passed()) }
 
   // Each method's cells are audited. The cycles come first, so that they win a tie.
   claim if succeeds {
@@ -84,11 +78,10 @@ pub fn Comparison.of(
         first,
         Audit.of(sheet.grid, result.requirement, :cycles, cycles(sheet.grid, result.requirement)),
       )
-      and any old_module.rectangles(grid, cells, asked, left_out) returned hidden {
+      and any old_module.rectangles(grid, cells, asked) returned hidden {
         identical(grid, sheet.grid)
           and any old_module.sensitive_cells(_, _) returned flags { identical(cells, flags) }
-          and asked == range
-          and identical(left_out, kept_rows)
+          and identical(asked, request)
           and identical(
             second,
             Audit.of(
@@ -102,22 +95,24 @@ pub fn Comparison.of(
   }
 
   grid = sheet.grid
-  flagged = old_module.sensitive_cells(grid, threshold)
-  check_keepable(sheet, kept_rows, threshold, flagged)
-  proof no_kept_total_is_small(grid, kept_rows, threshold, flagged)
-  var requirement = Requirement { sensitive: flagged, threshold, range, kept_rows }
+  flagged = old_module.sensitive_cells(grid, request)
+  check_keepable(sheet, request, flagged)
+  proof no_kept_total_is_small(grid, request.kept_rows, request.threshold, flagged)
+  var requirement = Requirement { request, sensitive: flagged }
 
   // A small total always exposes a cell, so any other table is treated as it is without the option.
-  if hide_totals and is_exposed_by_totals(grid, requirement) { requirement.include_totals(grid) }
+  if request.hide_totals and is_exposed_by_totals(grid, requirement) {
+    requirement.include_totals(grid)
+  }
 
-  prove publishes_rows(kept_rows, requirement.sensitive)
+  prove publishes_rows(request.kept_rows, requirement.sensitive)
   sensitive_totals = requirement.sensitive.difference(flagged)
-  corners = old_module.rectangles(grid, flagged, range, kept_rows)
+  corners = old_module.rectangles(grid, flagged, request)
   by_rectangles = Audit.of(grid, requirement, :rectangles, corners.union(sensitive_totals))
   by_cycles = Audit.of(grid, requirement, :cycles, cycles(grid, requirement))
   if not by_cycles.passed()
       and not by_rectangles.passed()
-      and (hide_totals or not is_exposed_by_totals(grid, requirement)) {
+      and (request.hide_totals or not is_exposed_by_totals(grid, requirement)) {
     panic("both methods failed on a table that could be protected")
   }
 
@@ -147,7 +142,7 @@ pub fn Comparison.safe_table(self) -> List<List<Text>>? {
 
   // Its reader can't see or narrow down any small count or total.
   claim if result is some(fields) {
-    protects(@sheet.fields, fields, @requirement.threshold, @requirement.range)
+    protects(@sheet.fields, fields, @requirement.request.threshold, @requirement.request.range)
   }
 
   claim if result is some(fields) and not @requirement.may_hide_totals {
@@ -155,7 +150,7 @@ pub fn Comparison.safe_table(self) -> List<List<Text>>? {
   }
 
   claim if result is some(fields) {
-    every row in @requirement.kept_rows {
+    every row in @requirement.request.kept_rows {
       if row < @sheet.grid.height() { fields[row + 1] == @sheet.fields[row + 1] }
     }
   }

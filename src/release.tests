@@ -1,12 +1,12 @@
 import ./grid { Place }
 import ./old_module { OldModule }
-import ./samples { marked }
+import ./samples { asking, marked }
 
 const sample = ",a,b,c,T\nx,2,50,7,59\ny,060,70,80,210\nz,8,90,9,107\nT,70,210,96,376"
 const protected = ",a,b,c,T\nx,S,50,S,59\ny,060,70,80,210\nz,S,90,S,107\nT,70,210,96,376"
 
 fn released(text: Str, threshold: Count = 6, range: Count = 5) -> Text? {
-  fields = try Comparison.of(Sheet.parse(text), threshold, range, hide_totals: false).safe_table()
+  fields = try Comparison.of(Sheet.parse(text), asking(threshold, range)).safe_table()
   fields.map(line => line.join(",")).join("\n")
 }
 

@@ -25,7 +25,7 @@ pub fn summary(comparison: Comparison, with_sums: Bool = false) -> Text {
   }
 
   cells = comparison.requirement.sensitive.size.with_noun("sensitive cell", "sensitive cells")
-  "{cells}, required range {comparison.requirement.range}\n"
+  "{cells}, required range {comparison.requirement.request.range}\n"
     + unicode.format_table(lines, alignments).trim_end()
 }
 

@@ -1,7 +1,7 @@
 // Helpers that the tests share.
 import random
-import ./audit { Requirement }
 import ./grid { Count, Grid, Place }
+import ./requirement { Request, Requirement }
 
 // The cells that a picture such as "x. .x" marks with an x. Each word is a row.
 pub fn marked(picture: Str) -> Set<Place> {
@@ -58,9 +58,18 @@ pub fn small_cells(grid: Grid, threshold: Int) -> List<Place> {
   (places(grid) + grid.totals()).filter(place => 0 < grid.at(place) < threshold)
 }
 
+// A request that has the command's defaults.
+pub fn asking(threshold: Count = 6, range: Count = 5, kept_rows: Set<Size> = Set()) -> Request {
+  Request { threshold, range, hide_totals: false, kept_rows }
+}
+
+// Every small count and total is sensitive, and totals may be hidden.
 pub fn protecting_small(grid: Grid, threshold: Count = 6, range: Count = 5) -> Requirement {
-  sensitive = Set.of(small_cells(grid, threshold))
-  Requirement { sensitive, threshold, range, may_hide_totals: true }
+  Requirement {
+    request: Request { ..asking(threshold, range), hide_totals: true },
+    sensitive: Set.of(small_cells(grid, threshold)),
+    may_hide_totals: true,
+  }
 }
 
 // A slow reader, who tries every way to fill in the blanks. Returns the counts that each hidden

@@ -1,16 +1,16 @@
 // Chooses the extra totals that the cycles hide. Readers value a total more than any number of
 // inner cells, so each choice is judged as if every inner cell outside the kept rows were hidden.
-import ./audit { Requirement }
+import ./requirement { Requirement }
 import ./grid { Grid, Place }
 import ./margins { Margins }
 
 // Returns the totals to hide besides the sensitive ones.
 pub fn extra_totals(grid: Grid, requirement: Requirement) -> List<Place> {
   claim every total in result {
-    total == grid.corner() or not requirement.kept_rows.has(total.row)
+    total == grid.corner() or not requirement.request.kept_rows.has(total.row)
   }
 
-  rest = grid.emptying(requirement.kept_rows) else grid
+  rest = grid.emptying(requirement.request.kept_rows) else grid
   var search = Search {
     grid,
     rest,
@@ -18,7 +18,7 @@ pub fn extra_totals(grid: Grid, requirement: Requirement) -> List<Place> {
     settled: grid.totals().filter(total => requirement.sensitive.has(total)),
     candidates: grid.totals()
       .filter(total => total != grid.corner() and not requirement.sensitive.has(total))
-      .filter(total => not requirement.kept_rows.has(total.row))
+      .filter(total => not requirement.request.kept_rows.has(total.row))
       .sorted_by(total => grid.at(total)),
     at_risk: requirement.sensitive.keys(),
   }

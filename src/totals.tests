@@ -1,7 +1,9 @@
 import random
 import ./audit { Audit }
 import ./grid { Count }
-import ./samples { marked, outside, places, protecting_small, random_kept_rows, uneven_grid }
+import ./samples {
+  asking, marked, outside, places, protecting_small, random_kept_rows, uneven_grid,
+}
 
 fn extras(counts: [List<Count>], threshold: Count = 6, range: Count = 5) -> Set<Place> {
   grid = Grid.of(counts)
@@ -20,7 +22,7 @@ test "the smallest total that will do is hidden, and the first in a tie" {
 
 test "a total of 0 will do for a cell that only has to fall" {
   grid = Grid.of([[5, 1], [1, 0], [0, 0]])
-  requirement = Requirement { sensitive: marked("x.x"), threshold: 6, range: 6 }
+  requirement = Requirement { request: asking(threshold: 6, range: 6), sensitive: marked("x.x") }
   expect Set.of(extra_totals(grid, requirement)) == marked("... ... ..x")
 }
 
@@ -36,21 +38,24 @@ test "if it takes several totals, few are hidden, and then small ones" {
 
 test "a kept row's total is passed over" {
   grid = Grid.of([[3, 0], [200, 300], [20, 30]])
-  requirement = Requirement { ..protecting_small(grid), kept_rows: Set.of([2]) }
+  var requirement = protecting_small(grid)
+  requirement.request.kept_rows = Set.of([2])
   expect Set.of(extra_totals(grid, requirement)) == marked("... ..x")
 }
 
 // Without the kept row, the second column's total would be less than the third's.
 test "a column's total is as large as it's printed, with its kept rows" {
   grid = Grid.of([[2, 10, 20], [0, 90, 10]])
-  requirement = Requirement { ..protecting_small(grid), kept_rows: Set.of([1]) }
+  var requirement = protecting_small(grid)
+  requirement.request.kept_rows = Set.of([1])
   expect Set.of(extra_totals(grid, requirement)) == marked(".... .... ..x.")
 }
 
 // This asks the audit's flows, which the search doesn't use.
 fn is_enough(grid: Grid, requirement: Requirement, totals: [Place]) -> Bool {
-  hidden =
-    requirement.sensitive.union(Set.of(outside(requirement.kept_rows, places(grid)) + totals))
+  hidden = requirement.sensitive.union(
+    Set.of(outside(requirement.request.kept_rows, places(grid)) + totals)
+  )
   Audit.of(grid, requirement, :cycles, hidden).passed()
 }
 
@@ -60,14 +65,15 @@ test "the totals are enough, and follow each rule of priority" (seed: u32) {
   range = Count(rng.between(1, each(8, 40)))
   var requirement = protecting_small(grid, Count(rng.between(2, 10)), range)
   if each(false, true) {
-    requirement.kept_rows = random_kept_rows(edit rng, grid, requirement.sensitive)
+    requirement.request.kept_rows = random_kept_rows(edit rng, grid, requirement.sensitive)
   }
 
   chosen = extra_totals(grid, requirement)
-  expect outside(requirement.kept_rows, chosen) == chosen
+  expect outside(requirement.request.kept_rows, chosen) == chosen
   expect is_enough(grid, requirement, chosen)
 
-  others = outside(requirement.kept_rows, grid.totals()).filter(total => total != grid.corner())
+  others =
+    outside(requirement.request.kept_rows, grid.totals()).filter(total => total != grid.corner())
   expect chosen.has(grid.corner()) == not is_enough(grid, requirement, others)
   for total in chosen {
     expect not is_enough(grid, requirement, chosen.filter(other => other != total))

@@ -12,23 +12,27 @@ proof fn safe_cells_protect(
   shown: [List<Text>],
 ) {
   require sheet.is_shown_as(shown, hidden), is_safe(sheet.grid, requirement, hidden)
-  require old_module.has_small_counts(requirement.sensitive, sheet.grid, requirement.threshold)
+  require old_module.has_small_counts(
+    requirement.sensitive, sheet.grid, requirement.request.threshold,
+  )
   require if requirement.may_hide_totals {
     has_small_totals(sheet.grid, requirement)
   } else {
     publishes_totals(sheet.grid, hidden)
   }
 
-  claim protects(sheet.fields, shown, requirement.threshold, requirement.range)
+  claim protects(sheet.fields, shown, requirement.request.threshold, requirement.request.range)
 
   if not requirement.may_hide_totals { no_total_is_small(sheet.grid, requirement, hidden) }
   prove has_small_totals(sheet.grid, requirement)
   prove every row in 1..sheet.grid.height() + 2 {
     every column in 1..sheet.grid.width() + 2 {
-      if 1 <= sheet.grid.at(Place { row: row - 1, column: column - 1 }) < requirement.threshold {
+      if 1
+          <= sheet.grid.at(Place { row: row - 1, column: column - 1 })
+          < requirement.request.threshold {
         shown[row][column] == "S"
-          and is_uncertain(shown, row - 1, column - 1, requirement.range)
-          and could_reach(shown, row - 1, column - 1, requirement.threshold)
+          and is_uncertain(shown, row - 1, column - 1, requirement.request.range)
+          and could_reach(shown, row - 1, column - 1, requirement.request.threshold)
       }
     }
   } by {
@@ -48,8 +52,8 @@ proof fn sensitive_cell_is_uncertain(
 ) {
   require sheet.is_shown_as(shown, hidden), is_safe(sheet.grid, requirement, hidden)
   require requirement.sensitive.has(place)
-  claim is_uncertain(shown, place.row, place.column, requirement.range)
-  claim could_reach(shown, place.row, place.column, requirement.threshold)
+  claim is_uncertain(shown, place.row, place.column, requirement.request.range)
+  claim could_reach(shown, place.row, place.column, requirement.request.threshold)
 
   // The two tables that the audit built fit what the reader sees, as any possible table does.
   prove every guess: List<List<Size>> {
@@ -66,16 +70,16 @@ proof fn sensitive_cell_is_uncertain(
 // A small total that's published would keep a small count in it from reaching the threshold.
 proof fn no_total_is_small(grid: Grid, requirement: Requirement, hidden: Set<Place>) {
   require is_safe(grid, requirement, hidden), publishes_totals(grid, hidden)
-  require old_module.has_small_counts(requirement.sensitive, grid, requirement.threshold)
-  claim every total in grid.row_totals { total == 0 or total >= requirement.threshold }
-  claim every total in grid.column_totals { total == 0 or total >= requirement.threshold }
-  claim grid.grand_total == 0 or grid.grand_total >= requirement.threshold
+  require old_module.has_small_counts(requirement.sensitive, grid, requirement.request.threshold)
+  claim every total in grid.row_totals { total == 0 or total >= requirement.request.threshold }
+  claim every total in grid.column_totals { total == 0 or total >= requirement.request.threshold }
+  claim grid.grand_total == 0 or grid.grand_total >= requirement.request.threshold
 
   prove every row in 0..grid.height() {
     every column in 0..grid.width() {
       if grid.counts[row][column] > 0 {
-        grid.row_totals[row] >= requirement.threshold
-          and grid.column_totals[column] >= requirement.threshold
+        grid.row_totals[row] >= requirement.request.threshold
+          and grid.column_totals[column] >= requirement.request.threshold
       }
     }
   } by {
@@ -90,12 +94,12 @@ proof fn totals_reach_threshold(
   place: Place,
 ) {
   require is_safe(grid, requirement, hidden), publishes_totals(grid, hidden)
-  require old_module.has_small_counts(requirement.sensitive, grid, requirement.threshold)
+  require old_module.has_small_counts(requirement.sensitive, grid, requirement.request.threshold)
   require grid.has(place), grid.at(place) > 0
-  claim grid.row_totals[place.row] >= requirement.threshold
-  claim grid.column_totals[place.column] >= requirement.threshold
+  claim grid.row_totals[place.row] >= requirement.request.threshold
+  claim grid.column_totals[place.column] >= requirement.request.threshold
 
-  prove widest_range(grid, place).high is some(high) and high >= requirement.threshold
+  prove widest_range(grid, place).high is some(high) and high >= requirement.request.threshold
 }
 
 // A small total would have a small count in its row, and that would be flagged.
