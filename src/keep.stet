@@ -46,33 +46,41 @@ fn row_labelled(sheet: Sheet, label: [u8]) -> Size {
   }
 }
 
-spec fn is_keepable(sheet: Sheet, row: Size, threshold: Count, flagged: Set<Place>) -> Bool {
-  every column, count in sheet.grid.counts[row] {
-    not (1 <= count < threshold) and not flagged.has(Place { row, column })
+// A sensitive count has to be hidden, whoever asks for its row. The small ones are looked for
+// first, since `release` may refuse a table as unsafe before Python has flagged any.
+pub fn check_no_small_count_is_kept(sheet: Sheet, request: Request) {
+  require every row in request.kept_rows { row < sheet.grid.height() }
+  claim succeeds == every row in request.kept_rows {
+    every count in sheet.grid.counts[row] { not (1 <= count < request.threshold) }
   }
+
+  check_kept_cells(sheet, request.kept_rows, (_, count) => request.is_small(count))
 }
 
-// A sensitive count has to be hidden, whoever asks for its row.
-pub fn check_keepable(sheet: Sheet, request: Request, flagged: Set<Place> = Set()) {
+// Python may flag more than the small counts.
+pub fn check_no_flagged_cell_is_kept(sheet: Sheet, request: Request, flagged: Set<Place>) {
   require every row in request.kept_rows { row < sheet.grid.height() }
-  claim succeeds
-    == every row in request.kept_rows { is_keepable(sheet, row, request.threshold, flagged) }
+  claim succeeds == every row in request.kept_rows {
+    every column, _ in sheet.grid.counts[row] { not flagged.has(Place { row, column }) }
+  }
 
-  rows = request.kept_rows
-  for row, counts in sheet.grid.counts {
-    invariant every above in 0..row {
-      if rows.has(above) { is_keepable(sheet, above, request.threshold, flagged) }
+  check_kept_cells(sheet, request.kept_rows, (place, _) => flagged.has(place))
+}
+
+// Fails for the first sensitive cell in these rows, in reading order.
+fn check_kept_cells(sheet: Sheet, rows: Set<Size>, is_sensitive: fn(Place, Count) -> Bool) {
+  claim succeeds == every row, counts in sheet.grid.counts {
+    if rows.has(row) {
+      every column, count in counts { not is_sensitive(Place { row, column }, count) }
     }
+  }
 
+  for row, counts in sheet.grid.counts {
     if not rows.has(row) { continue }
 
     for column, count in counts {
-      invariant every left in 0..column {
-        not (1 <= counts[left] < request.threshold) and not flagged.has(Place { row, column: left })
-      }
-
       place = Place { row, column }
-      if request.is_small(count) or flagged.has(place) {
+      if is_sensitive(place, count) {
         (label, heading) = sheet.labels(place)
         fail CannotKeep {
           label,

@@ -34,14 +34,19 @@ test "a row may share its label with the header or the last row, but not with an
 
 test "the first sensitive count in a kept row is named" {
   sheet = Sheet.parse(",a,b,T\nw,1,9,10\nx,0,6,6\ny,9,7,16\nz,2,2,4\nT,12,24,36")
-  check_keepable(sheet, asking(kept_rows: Set.of([1])), flagged: marked("x. .. .x xx"))
-  (threshold, flagged) = each((8, ""), (1, "x. .. .x xx"))
-  expect check_keepable(
+  flagged = marked("x. .. .x xx")
+  check_no_small_count_is_kept(sheet, asking(kept_rows: Set.of([1])))
+  check_no_flagged_cell_is_kept(sheet, asking(kept_rows: Set.of([1])), flagged)
+
+  kept_rows: Set<Size> = Set.of([3, 2])
+  reason = `its count in column "b" is sensitive, and has to be hidden`
+  expect check_no_small_count_is_kept(
     sheet,
-    asking(Count(threshold), kept_rows: Set.of([3, 2])),
-    marked(flagged),
-  ) fails CannotKeep {
-    label: "y",
-    reason: `its count in column "b" is sensitive, and has to be hidden`,
-  }
+    asking(threshold: 8, kept_rows: kept_rows),
+  ) fails CannotKeep { label: "y", reason }
+  expect check_no_flagged_cell_is_kept(
+    sheet,
+    asking(threshold: 1, kept_rows: kept_rows),
+    flagged,
+  ) fails CannotKeep { label: "y", reason }
 }

@@ -5,7 +5,7 @@ import system
 import ./audit { choose, exposed_small_count, has_unprotectable_count, totals_leave_room }
 import ./grid { max_count }
 import ./invent { invented_table, max_cells }
-import ./keep { CannotKeep, are_named, check_keepable, rows_labelled }
+import ./keep { CannotKeep, are_named, check_no_small_count_is_kept, rows_labelled }
 import ./old_module { PythonFailed }
 import ./ranges { Exposure }
 import ./release { Comparison }
@@ -171,8 +171,7 @@ fn read_input(options: Options) -> (Sheet, Request) {
     kept_rows: rows_labelled(sheet, options.kept_labels()),
   }
 
-  // Small counts are looked for now, since `release` may refuse a table before Python flags any.
-  check_keepable(sheet, request)
+  check_no_small_count_is_kept(sheet, request)
   (sheet, request)
 }
 

@@ -4,7 +4,7 @@ part proofs/release
 import ./audit { Audit, choose, is_exposed_by_totals }
 import ./cycles { cycles }
 import ./grid { Count }
-import ./keep { check_keepable }
+import ./keep { check_no_flagged_cell_is_kept }
 import ./old_module
 import ./ranges { publishes_rows, publishes_totals }
 import ./requirement { Request, Requirement, cannot_be_safe, is_safe, is_small_total }
@@ -96,7 +96,7 @@ pub fn Comparison.of(sheet: Sheet, request: Request) -> Comparison {
 
   grid = sheet.grid
   flagged = old_module.sensitive_cells(grid, request)
-  check_keepable(sheet, request, flagged)
+  check_no_flagged_cell_is_kept(sheet, request, flagged)
   proof no_kept_total_is_small(grid, request.kept_rows, request.threshold, flagged)
   var requirement = Requirement { request, sensitive: flagged }
 
