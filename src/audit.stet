@@ -1,70 +1,9 @@
 // Judges each method's hidden cells, and chooses between the methods.
-import ./grid { Count, Grid, Place }
-import ./ranges {
-  Exposure, Range, is_reached, possible_ranges, publishes_rows, publishes_totals,
-  ranges_survive_emptying, widest_range,
-}
-import ./requirement { Request, Requirement, cannot_be_safe, is_safe }
+import ./grid { Grid, Place }
+import ./ranges { Range, possible_ranges }
+import ./requirement { Requirement, is_safe }
 
 pub type Method = cycles | rectangles
-
-// Whether the totals and the kept rows alone expose a sensitive cell.
-pub fn is_exposed_by_totals(grid: Grid, requirement: Requirement) -> Bool {
-  claim if result { cannot_be_safe(grid, requirement) }
-
-  rest = grid.emptying(requirement.request.kept_rows) else grid
-  proof ranges_survive_emptying(grid, rest, requirement.request.kept_rows)
-  requirement.sensitive.any(place => not requirement.is_met_by(widest_range(rest, place)))
-}
-
-// Whether each small count would be protected if only the totals were published.
-pub spec fn totals_leave_room(grid: Grid, threshold: Count, range: Count) -> Bool {
-  every place: Place {
-    if grid.has(place) and 1 <= grid.at(place) < threshold {
-      widest_range(grid, place).meets(threshold, range)
-    }
-  }
-}
-
-// Whether there's a small count that no choice of inner cells outside the kept rows could protect.
-pub spec fn has_unprotectable_count(grid: Grid, request: Request) -> Bool {
-  any place: Place {
-    grid.has(place) and 1 <= grid.at(place) < request.threshold and every hidden: Set<Place> {
-      every found: Range {
-        if publishes_totals(grid, hidden)
-            and publishes_rows(request.kept_rows, hidden)
-            and found.place == place
-            and is_reached(grid, hidden, found) {
-          not found.meets(request.threshold, request.range)
-        }
-      }
-    }
-  }
-}
-
-// Finds the first small count that the totals and the kept rows alone expose, and says how they do.
-pub fn exposed_small_count(grid: Grid, request: Request) -> (Place, Exposure)? {
-  claim if result is none {
-    totals_leave_room(grid.emptying(request.kept_rows) else grid, request.threshold, request.range)
-  } else {
-    has_unprotectable_count(grid, request)
-  }
-
-  rest = grid.emptying(request.kept_rows) else grid
-  proof ranges_survive_emptying(grid, rest, request.kept_rows)
-  for row, counts in rest.counts {
-    for column, count in counts {
-      place = Place { row, column }
-      if request.is_small(count)
-          and widest_range(rest, place).exposure(request.threshold, request.range)
-            is some(exposure) {
-        return (place, exposure)
-      }
-    }
-  }
-
-  none
-}
 
 pub type Audit {
   pub readonly method: Method,

@@ -1,3 +1,4 @@
+import ./grid { Count }
 import ./samples { asking, marked }
 
 // Only the 2 at the top left is sensitive.

@@ -5,8 +5,9 @@ import ./blanks { Blanks, Direction, Shift }
 import ./cheapest_cycle { Goal }
 import ./grid { Grid, Place }
 import ./library_flow { library_move }
-import ./ranges { publishes_rows, publishes_totals, widest_range }
+import ./ranges { publishes_rows, publishes_totals }
 import ./totals { extra_totals }
+import ./unprotectable { Remainder }
 
 // Returns all the cells to hide, including the sensitive ones.
 pub fn cycles(grid: Grid, requirement: Requirement) -> Set<Place> {
@@ -24,9 +25,9 @@ pub fn cycles(grid: Grid, requirement: Requirement) -> Set<Place> {
   if requirement.may_hide_totals { hidden.extend(extra_totals(grid, requirement)) }
 
   var plan = Plan(grid, hidden, requirement)
-  rest = grid.emptying(requirement.request.kept_rows) else grid
+  remainder = Remainder(grid, requirement.request)
   protectable = sensitive.keys().filter(place => {
-    requirement.may_hide_totals or requirement.is_met_by(widest_range(rest, place))
+    requirement.may_hide_totals or remainder.exposure(place) is none
   })
 
   for place in protectable { plan.protect(place) }

@@ -78,13 +78,9 @@ pub spec fn Grid.is_emptied(self, whole: Grid, rows: Set<Size>) -> Bool {
   }
 }
 
-// The table with zeros in these rows. A reader who can see them can subtract them from the totals,
-// and is left with this to work out. It's none if there are no such rows, to save copying the
-// table.
-pub fn Grid.emptying(self, rows: Set<Size>) -> Grid? {
-  claim if result is some(rest) { rest.is_emptied(self, rows) } else { rows.is_empty() }
-
-  if rows.is_empty() { return none }
+// The table with zeros in these rows.
+pub fn Grid.emptying(self, rows: Set<Size>) -> Grid {
+  claim result.is_emptied(self, rows)
 
   zeros = List.filled(@width(), Count(0))
   Grid.of(List.filled_by(@height(), row => if rows.has(row) { zeros } else { @counts[row] }))

@@ -2,17 +2,19 @@
 import cli
 import io
 import system
-import ./audit { choose, exposed_small_count, has_unprotectable_count, totals_leave_room }
+import ./audit { choose }
 import ./grid { max_count }
 import ./invent { invented_table, max_cells }
 import ./keep { CannotKeep, are_named, check_no_small_count_is_kept, rows_labelled }
 import ./old_module { PythonFailed }
-import ./ranges { Exposure }
 import ./release { Comparison }
 import ./report
 import ./requirement { Request, cannot_be_safe }
 import ./rules { protects, shows_every_total, shows_named_rows }
 import ./sheet { InvalidTable, Sheet, is_csv_of, to_csv }
+import ./unprotectable {
+  UnprotectableCount, check_protectable, has_unprotectable_count, leaves_room,
+}
 
 // Hides cells of a two-way table so that its small counts can't be recovered from the totals.
 type Command =
@@ -42,7 +44,6 @@ Options is cli.Cli { file as "TABLE", keep_row as "--keep-row LABEL" }
 Invention is cli.Cli
 
 data NoSafeTable {}
-data ExposedByTotals { row: Text, column: Text, exposure: Exposure, has_kept_rows: Bool }
 
 // A run prints once at most, and in no other way.
 claim never uses Stdout except [io.write_stdout, cli.read, cli.report]
@@ -128,22 +129,14 @@ fn print_release(options: Options) {
     any Comparison.safe_table(_) returned some(fields) { output == to_csv(fields).bytes }
   }
 
-  // The methods can take minutes, so they aren't run if the totals rule out every result.
+  // The methods can take minutes, so they aren't run if nothing could protect a small count.
   claim before Comparison.of(searched, asked) {
-    options.hide_totals
-      or totals_leave_room(
-        searched.grid.emptying(asked.kept_rows) else searched.grid,
-        options.threshold,
-        options.range,
-      )
+    is_as_given(options, searched, asked)
+      and (options.hide_totals or leaves_room(searched.grid, asked))
   }
 
   (sheet, request) = read_input(options)
-  if not request.hide_totals
-      and exposed_small_count(sheet.grid, request) is some((place, exposure)) {
-    (row, column) = sheet.labels(place)
-    fail ExposedByTotals { row, column, exposure, has_kept_rows: not request.kept_rows.is_empty() }
-  }
+  if not request.hide_totals { check_protectable(sheet, request) }
 
   comparison = Comparison.of(sheet, request)
   io.print_error(report.summary(comparison))
@@ -219,7 +212,7 @@ fn main() -> u8 {
   run(command) catch failure {
     return match failure {
       NoSafeTable(_) => refuse("neither method passed the audit")
-      ExposedByTotals(e) => {
+      UnprotectableCount(e) => {
         cell = "row \"{e.row}\", column \"{e.column}\""
         harm = match e.exposure {
           :too_narrow => "leave {cell} too little range"

@@ -103,6 +103,6 @@ test "with kept rows, the widest range is the one that hiding all the others giv
   grid = random_grid(edit rng, max_side: 4, largest: each(2, 250_000_000))
   kept_rows = random_kept_rows(edit rng, grid, Set())
   for range in possible_ranges(grid, Set.of(outside(kept_rows, places(grid)))) {
-    expect widest_range(grid.emptying(kept_rows) else grid, range.place) == range
+    expect widest_range(grid.emptying(kept_rows), range.place) == range
   }
 }

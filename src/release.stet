@@ -1,7 +1,7 @@
 // Runs both methods on a table, and gives out only a table that passed its audit.
 part proofs/release
 
-import ./audit { Audit, choose, is_exposed_by_totals }
+import ./audit { Audit, choose }
 import ./cycles { cycles }
 import ./grid { Count }
 import ./keep { check_no_flagged_cell_is_kept }
@@ -10,6 +10,7 @@ import ./ranges { publishes_rows, publishes_totals }
 import ./requirement { Request, Requirement, cannot_be_safe, is_safe, is_small_total }
 import ./rules { protects, shows_every_total }
 import ./sheet { Sheet }
+import ./unprotectable { needs_hidden_totals }
 
 pub type Comparison {
   pub readonly sheet: Sheet,
@@ -101,7 +102,7 @@ pub fn Comparison.of(sheet: Sheet, request: Request) -> Comparison {
   var requirement = Requirement { request, sensitive: flagged }
 
   // A small total always exposes a cell, so any other table is treated as it is without the option.
-  if request.hide_totals and is_exposed_by_totals(grid, requirement) {
+  if request.hide_totals and needs_hidden_totals(grid, requirement) {
     requirement.include_totals(grid)
   }
 
@@ -112,7 +113,7 @@ pub fn Comparison.of(sheet: Sheet, request: Request) -> Comparison {
   by_cycles = Audit.of(grid, requirement, :cycles, cycles(grid, requirement))
   if not by_cycles.passed()
       and not by_rectangles.passed()
-      and (request.hide_totals or not is_exposed_by_totals(grid, requirement)) {
+      and (request.hide_totals or not needs_hidden_totals(grid, requirement)) {
     panic("both methods failed on a table that could be protected")
   }
 

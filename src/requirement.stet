@@ -13,6 +13,8 @@ pub data Request {
 // The claims spell this out for themselves, so that one slip can't change both.
 pub fn Request.is_small(self, count: Count) -> Bool { 0 < count < @threshold }
 
+pub fn Request.exposure(self, range: Range) -> Exposure? { range.exposure(@threshold, @range) }
+
 // Each sensitive cell's lowest and highest possible counts have to be at least the request's
 // `range` apart, and the highest has to be at least its `threshold`.
 pub data Requirement {
@@ -21,9 +23,7 @@ pub data Requirement {
   may_hide_totals: Bool = false,  // only if the request allows it, and nothing less would do
 }
 
-pub fn Requirement.is_met_by(self, range: Range) -> Bool {
-  range.exposure(@request.threshold, @request.range) is none
-}
+pub fn Requirement.is_met_by(self, range: Range) -> Bool { @request.exposure(range) is none }
 
 pub spec fn is_safe(grid: Grid, requirement: Requirement, hidden: Set<Place>) -> Bool {
   every place in requirement.sensitive {

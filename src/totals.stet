@@ -3,6 +3,7 @@
 import ./requirement { Requirement }
 import ./grid { Grid, Place }
 import ./margins { Margins }
+import ./unprotectable { Remainder }
 
 // Returns the totals to hide besides the sensitive ones.
 pub fn extra_totals(grid: Grid, requirement: Requirement) -> List<Place> {
@@ -10,10 +11,10 @@ pub fn extra_totals(grid: Grid, requirement: Requirement) -> List<Place> {
     total == grid.corner() or not requirement.request.kept_rows.has(total.row)
   }
 
-  rest = grid.emptying(requirement.request.kept_rows) else grid
+  remainder = Remainder(grid, requirement.request)
   var search = Search {
     grid,
-    rest,
+    rest: remainder.grid(),
     requirement,
     settled: grid.totals().filter(total => requirement.sensitive.has(total)),
     candidates: grid.totals()
