@@ -1,44 +1,11 @@
 // How far hidden cells can move without changing anything that's published.
-//
-// Think of each row and each column as a node. Going from a row to a column raises the cell where
-// they cross, and going from a column to a row lowers it. Around a cycle, every node gains what it
-// loses, so the totals stay the same. The furthest that a cell can move is then a maximum flow from
-// one of its ends back to the other, through the other hidden cells.
-//
-// The row and the column of totals are nodes too. A row's or a column's total has to rise when its
-// cells do, so its edges run the other way. The grand total's run as an inner cell's do.
+// That's a maximum flow from one of a cell's ends back to the other, through the other hidden
+// cells.
 import ./grid { Count, Grid, Place, max_count }
-
-pub type Direction = up | down
+import ./nodes { Direction, crossing, edge, node_count, way_back }
 
 // What to add to each cell that changes.
 pub type Shift = Map<Place, Int>
-
-// Rows are numbered first, and then columns.
-pub fn first_column_node(grid: Grid) -> Size { grid.height() + 1 }
-pub fn node_count(grid: Grid) -> Size { first_column_node(grid) + grid.width() + 1 }
-
-// Which way a cell moves when a cycle crosses it, from its row or else from its column.
-pub fn direction_across(grid: Grid, place: Place, is_from_row: Bool) -> Direction {
-  is_reversed = (place.row == grid.height()) != (place.column == grid.width())
-  if is_from_row != is_reversed { :up } else { :down }
-}
-
-// The nodes that moving a cell leads from and to.
-pub fn ends(grid: Grid, place: Place, direction: Direction) -> (Int, Int) {
-  column_node = first_column_node(grid) + place.column
-  if direction == direction_across(grid, place, is_from_row: true) {
-    (place.row, column_node)
-  } else {
-    (column_node, place.row)
-  }
-}
-
-// The cell between two nodes, and which way it moves on the way from the first to the second.
-pub fn crossing(grid: Grid, from: Size, to: Size) -> (Place, Direction) {
-  cell = Place { row: min(from, to), column: max(from, to) - first_column_node(grid) }
-  (cell, direction_across(grid, cell, is_from_row: from < to))
-}
 
 // For each node, the others that a hidden cell joins it to.
 pub type Blanks { grid: read Grid, pub readonly neighbours: List<List<Size>> }
@@ -52,15 +19,15 @@ pub fn Blanks.new(grid: Grid, hidden: Set<Place>) -> Blanks {
 }
 
 pub fn Blanks.hide(edit self, cell: Place) {
-  (one, other) = ends(@grid, cell, :up)
-  @neighbours[one].push(other)
-  @neighbours[other].push(one)
+  ends = edge(@grid, cell, :up)
+  @neighbours[ends.from].push(ends.to)
+  @neighbours[ends.to].push(ends.from)
 }
 
 pub fn Blanks.publish(edit self, cell: Place) {
-  (one, other) = ends(@grid, cell, :up)
-  @neighbours[one].retain(node => node != other)
-  @neighbours[other].retain(node => node != one)
+  ends = edge(@grid, cell, :up)
+  @neighbours[ends.from].retain(node => node != ends.to)
+  @neighbours[ends.to].retain(node => node != ends.from)
 }
 
 // Moves a hidden cell as far as it can go, but by no more than `limit`, and without moving `fixed`.
@@ -73,9 +40,9 @@ pub fn Blanks.move(
   limit: Count = max_count,
   fixed: Place? = none,
 ) -> Shift {
-  (sink, source) = ends(@grid, place, direction)
+  way = way_back(@grid, place, direction)
   wanted = if direction is :up { limit } else { min(limit, @grid.at(place)) }
-  var flow = Flow { blanks: self, place, fixed, source, sink, left: wanted }
+  var flow = Flow { blanks: self, place, fixed, source: way.from, sink: way.to, left: wanted }
   while flow.left > 0 and flow.distances() is some(distances) { flow.fill_paths(distances) }
 
   moved = wanted - flow.left

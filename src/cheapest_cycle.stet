@@ -1,8 +1,9 @@
 // Finds a cycle through a cell, as a shortest path from one of its ends back to the other.
-// blanks.stet explains the nodes. Cells that are already hidden cost nothing. Totals are chosen
+// nodes.stet explains the nodes. Cells that are already hidden cost nothing. Totals are chosen
 // beforehand, so a cycle passes only through those that are hidden.
-import ./blanks { Blanks, Direction, Shift, crossing, ends, first_column_node, node_count }
+import ./blanks { Blanks, Shift }
 import ./grid { Grid, Place }
+import ./nodes { Direction, across, crossing, node_count, way_back }
 
 // The cycle has to move the cell by `amount`, on top of the move that `shift` has already made, and
 // to stay out of the kept rows.
@@ -31,19 +32,19 @@ pub fn cells_to_hide(grid: Grid, blanks: Blanks, goal: Goal) -> Set<Place>? {
 
   if not goal.has_room(grid, goal.place, goal.direction) { return none }
 
-  (finish, start) = ends(grid, goal.place, goal.direction)
+  way = way_back(grid, goal.place, goal.direction)
   var search = Search {
     grid,
     blanks,
     goal,
-    finish,
-    last_step: try cheapest_last_step(grid, blanks, goal, finish),
+    finish: way.to,
+    last_step: try cheapest_last_step(grid, blanks, goal, way.to),
     routes: List.filled(node_count(grid), none),
   }
 
-  search.run(start)
-  var cells = Set<Place>(), node = finish
-  while node != start {
+  search.run(way.from)
+  var cells = Set<Place>(), node = way.to
+  while node != way.from {
     route = try search.routes[node]
     if route.to_hide is some(cell) { cells.add(cell) }
     node = route.previous
@@ -52,20 +53,13 @@ pub fn cells_to_hide(grid: Grid, blanks: Blanks, goal: Goal) -> Set<Place>? {
   cells
 }
 
-// The nodes that an inner cell joins to this one, as the first and the one after the last.
-fn across(grid: Grid, node: Size) -> (Size, Size) {
-  columns = first_column_node(grid)
-  if node < grid.height() { return (columns, columns + grid.width()) }
-  if columns <= node < columns + grid.width() { (0, grid.height()) } else { (0, 0) }
-}
-
 // The least that any step to `finish` costs. It's none if there's no such step.
 fn cheapest_last_step(grid: Grid, blanks: Blanks, goal: Goal, finish: Size) -> Cost? {
   if blanks.neighbours[finish].any(node => goal.allows(grid, node, finish)) { return (0, 0) }
 
   var least: Int? = none
-  (first, end) = across(grid, finish)
-  for node in first..end {
+  others = try across(grid, finish)
+  for node in others.first..others.end {
     count = grid.at(crossing(grid, node, finish).0)
     if least is some(known) and known <= count { continue }
     if goal.allows(grid, node, finish) { least = count }
@@ -100,14 +94,14 @@ fn Search.run(edit self, start: Size) {
     if reached.is_empty() { return }
 
     for (spent, node) in reached {
-      (first, end) = across(@grid, node)
-      if first <= @finish < end { @hide_between(node, @finish, spent) }
+      others = across(@grid, node) else continue
+      if others.has(@finish) { @hide_between(node, @finish, spent) }
     }
 
     for (spent, node) in reached {
       if not @could_win(plus(spent, (1, 0))) { break }
-      (first, end) = across(@grid, node)
-      for next in first..end { @hide_between(node, next, spent) }
+      others = across(@grid, node) else continue
+      for next in others.first..others.end { @hide_between(node, next, spent) }
     }
   }
 }
@@ -134,7 +128,7 @@ fn Search.could_win(self, spent: Cost) -> Bool {
 
 // If the cell is hidden already, this changes nothing, since it was tried for free.
 inline fn Search.hide_between(edit self, node: Size, next: Size, spent: Cost) {
-  proved require across(@grid, node).0 <= next < across(@grid, node).1
+  proved require across(@grid, node) is some(others) and others.has(next)
 
   // Most nodes have a route that even a 0 can't beat, so the count needn't be looked up.
   if @routes[next] is some(known) and known.cost <= plus(spent, (1, 0)) { return }

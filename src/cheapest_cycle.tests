@@ -1,5 +1,6 @@
 import random
 import ./grid { Count }
+import ./nodes { Ends, edge }
 import ./samples { places, random_grid, random_kept_rows }
 
 // Plain Dijkstra, which tries every cell of each row and column that it reaches.
@@ -10,7 +11,8 @@ fn plain_cells_to_hide(grid: Grid, hidden: Set<Place>, goal: Goal) -> Set<Place>
 
   if goal.direction is :down and not can_move[goal.place] { return none }
 
-  (finish, start) = ends(grid, goal.place, goal.direction)
+  own = edge(grid, goal.place, goal.direction)
+  (start, finish) = (own.to, own.from)
   var costs = Map.of_pairs([(start, (0, 0))]), cells = Map.of_pairs([(start, Set<Place>())])
   var done = Set<Int>()
   loop {
@@ -20,7 +22,7 @@ fn plain_cells_to_hide(grid: Grid, hidden: Set<Place>, goal: Goal) -> Set<Place>
     done.add(node)
     for cell, can_fall in can_move {
       for direction in Direction.all {
-        (from, to) = ends(grid, cell, direction)
+        Ends { from, to } = edge(grid, cell, direction)
         if from != node or cell == goal.place or goal.kept_rows.has(cell.row) { continue }
         if direction is :down and not can_fall { continue }
         if not hidden.has(cell) and not grid.has(cell) { continue }

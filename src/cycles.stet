@@ -1,10 +1,11 @@
 // The new method: protect each sensitive cell with cheap cycles that reuse the blanks so far. This
 // only proposes cells to hide, and the audit decides whether they're enough.
 import ./requirement { Requirement }
-import ./blanks { Blanks, Direction, Shift }
+import ./blanks { Blanks, Shift }
 import ./cheapest_cycle { Goal }
 import ./grid { Grid, Place }
 import ./library_flow { library_move }
+import ./nodes { Direction }
 import ./ranges { publishes_rows, publishes_totals }
 import ./totals { extra_totals }
 import ./unprotectable { Remainder }

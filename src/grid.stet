@@ -1,6 +1,6 @@
 // The numbers of a two-way table, without its labels.
 
-// Flows are worked out in 32 bits.
+// The graph library's flows, which library_flow.stet uses, are worked out in 32 bits.
 pub const max_count = 0xffff_ffff
 
 pub type Count = Int where 0 <= it <= max_count

@@ -2,8 +2,9 @@
 // which cycle is cheapest. The cycles go by the graph library's way, since a release that's run
 // again mustn't move a blank. That takes time for every hidden cell, so nothing else uses it.
 import graph
-import ./blanks { Direction, Shift, ends, node_count }
+import ./blanks { Shift }
 import ./grid { Count, Grid, Place, max_count }
+import ./nodes { Direction, edge, node_count, way_back }
 
 // Moves a hidden cell as far as it can go, but by no more than `limit`.
 pub fn library_move(
@@ -21,16 +22,17 @@ pub fn library_move(
   var edges: List<(Int, Int)> = List.filled_by(source, node => (source, node))
   var capacities = List.filled(source, u32(0))
   for cell in hidden {
-    edges.extend([ends(grid, cell, :up), ends(grid, cell, :down)])
+    up = edge(grid, cell, :up)
+    edges.extend([(up.from, up.to), (up.to, up.from)])
 
     // No move is by more than max_count, so that is as good as no limit.
     capacities.extend(if cell == place { [0, 0] } else { [max_count, u32(grid.at(cell))] })
   }
 
-  (from, to) = ends(grid, place, direction)
-  capacities[to] = u32(if direction is :up { limit } else { min(limit, grid.at(place)) })
+  way = way_back(grid, place, direction)
+  capacities[way.from] = u32(if direction is :up { limit } else { min(limit, grid.at(place)) })
   network = graph.Network.from_edges(source + 1, edges) else panic("over 2^29 cells are hidden")
-  flow = network.max_flow(source, from, capacities)
+  flow = network.max_flow(source, way.to, capacities)
   var shift = Map.of_pairs([(place, if direction is :up { flow.total } else { -flow.total })])
   for at in 0..hidden.size {
     change = Int(flow.edge_flows[source + 2 * at]) - flow.edge_flows[source + 2 * at + 1]
