@@ -1,7 +1,8 @@
 // Finds a cycle through a cell, as a shortest path from one of its ends back to the other.
 // nodes.stet explains the nodes. Cells that are already hidden cost nothing. Totals are chosen
 // beforehand, so a cycle passes only through those that are hidden.
-import ./blanks { Blanks, Shift }
+import ./blanks { Blanks }
+import ./flow { Shift }
 import ./grid { Grid, Place }
 import ./nodes { Direction, across, crossing, node_count, way_back }
 

@@ -1,4 +1,5 @@
 import random
+import ./flow { furthest_move }
 import ./grid { Count }
 import ./nodes { Ends, edge }
 import ./samples { places, random_grid, random_kept_rows }
@@ -48,7 +49,7 @@ test "the search finds the plain one's cycle, even in a tie" (seed: u32) {
   blanks = Blanks(grid, hidden)
   for place in hidden {
     for direction in Direction.all {
-      shift = blanks.move(place, direction, limit: Count(rng.between(0, 3)))
+      shift = furthest_move(blanks, place, direction, limit: Count(rng.between(0, 3)))
       goal = Goal { place, direction, amount: rng.between(1, 4), shift, kept_rows }
       expect cells_to_hide(grid, blanks, goal)?.keys()
         == plain_cells_to_hide(grid, hidden, goal)?.keys().reversed()

@@ -1,8 +1,9 @@
 // The new method: protect each sensitive cell with cheap cycles that reuse the blanks so far. This
 // only proposes cells to hide, and the audit decides whether they're enough.
 import ./requirement { Requirement }
-import ./blanks { Blanks, Shift }
+import ./blanks { Blanks }
 import ./cheapest_cycle { Goal }
+import ./flow { Shift, furthest_move }
 import ./grid { Grid, Place }
 import ./library_flow { library_move }
 import ./nodes { Direction }
@@ -63,9 +64,9 @@ data Spread {
 fn Plan.spread(self, place: Place, fixed: Place? = none) -> Spread {
   rise = max(@requirement.request.threshold - @grid.at(place), 0)
   either_way = max(@requirement.request.range - rise, 0)
-  down = @blanks.move(place, :down, limit: either_way, fixed: fixed)
+  down = furthest_move(@blanks, place, :down, limit: either_way, fixed: fixed)
   rest = either_way - down[place].abs()
-  up = @blanks.move(place, :up, limit: rise + rest, fixed: fixed)
+  up = furthest_move(@blanks, place, :up, limit: rise + rest, fixed: fixed)
   shortfall = rise + rest - up[place]
   Spread { down, up, shortfall, down_shortfall: min(shortfall, rest) }
 }

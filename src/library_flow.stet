@@ -2,7 +2,7 @@
 // which cycle is cheapest. The cycles go by the graph library's way, since a release that's run
 // again mustn't move a blank. That takes time for every hidden cell, so nothing else uses it.
 import graph
-import ./blanks { Shift }
+import ./flow { Shift }
 import ./grid { Count, Grid, Place, max_count }
 import ./nodes { Direction, edge, node_count, way_back }
 

@@ -2,7 +2,8 @@
 part proofs/changes, proofs/ranges
 
 import parallel
-import ./blanks { Blanks, Shift }
+import ./blanks { Blanks }
+import ./flow { Shift, furthest_move }
 import ./grid { Count, Grid, Place, max_count }
 import ./rules { value_at }
 
@@ -129,8 +130,8 @@ pub fn possible_ranges(grid: Grid, hidden: Set<Place>) -> List<Range> {
 fn range_of(grid: Grid, hidden: Set<Place>, blanks: Blanks, place: Place) -> Range {
   claim result.place == place and is_reached(grid, hidden, result)
 
-  low = count_after(grid, hidden, place, blanks.move(place, :down))
-  high = count_after(grid, hidden, place, blanks.move(place, :up))
+  low = count_after(grid, hidden, place, furthest_move(blanks, place, :down))
+  high = count_after(grid, hidden, place, furthest_move(blanks, place, :up))
   is_unbounded = high - low >= max_count and can_rise_forever(grid, hidden, place)
   Range { place, low, high: if is_unbounded { none } else { high } }
 }

@@ -1,4 +1,5 @@
 import random
+import ./grid { Grid }
 import ./library_flow { library_move }
 import ./samples { marked, places, random_grid }
 
@@ -12,7 +13,7 @@ test "a cell moves just as far as the library's flow takes it" (seed: u32) {
   direction = each(Direction.all)
   for place in hidden {
     for limit in [rng.between(0, 12 * scale), max_count] {
-      expect blanks.move(place, direction, limit)[place]
+      expect furthest_move(blanks, place, direction, limit)[place]
         == library_move(grid, hidden, place, direction, limit)[place]
     }
   }
@@ -23,9 +24,9 @@ test "a cell that's fixed or published is no help, until it's hidden again" {
   place = Place { row: 0, column: 0 }
   helper = Place { row: 0, column: 1 }
   var blanks = Blanks(grid, marked("xxx xxx"))
-  expect blanks.move(place, :up, fixed: helper)[place] == 5
+  expect furthest_move(blanks, place, :up, fixed: helper)[place] == 5
   blanks.publish(helper)
-  expect blanks.move(place, :up)[place] == 5
+  expect furthest_move(blanks, place, :up)[place] == 5
   blanks.hide(helper)
-  expect blanks.move(place, :up)[place] == 15
+  expect furthest_move(blanks, place, :up)[place] == 15
 }
