@@ -25,7 +25,8 @@ fn plus(a: Cost, b: Cost) -> Cost { (a.0 + b.0, a.1 + b.1) }
 // already or else through `to_hide`.
 data Route { cost: Cost, previous: Size, to_hide: Place? = none }
 
-// Returns the cells of the cheapest cycle that aren't hidden yet.
+// Returns the cells of the cheapest cycle that aren't hidden yet, from the end of the way back to
+// its start. They're hidden in that order, and another could move a blank (see blanks.stet).
 pub fn cells_to_hide(grid: Grid, blanks: Blanks, goal: Goal) -> Set<Place>? {
   claim if result is some(cells) {
     every cell in cells { grid.has(cell) and not goal.kept_rows.has(cell.row) }

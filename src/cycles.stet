@@ -1,6 +1,8 @@
 // The new method: protect each sensitive cell with cheap cycles that reuse the blanks so far. This
 // only proposes cells to hide, and the audit decides whether they're enough.
-import ./requirement { Requirement }
+//
+// The order in which cells are protected and hidden can move a blank, so it mustn't change.
+// blanks.stet says why.
 import ./blanks { Blanks }
 import ./cheapest_cycle { Goal }
 import ./flow { Shift, furthest_move }
@@ -8,6 +10,7 @@ import ./grid { Grid, Place }
 import ./library_flow { library_move }
 import ./nodes { Direction }
 import ./ranges { publishes_rows, publishes_totals }
+import ./requirement { Request, Requirement }
 import ./totals { extra_totals }
 import ./unprotectable { Remainder }
 
@@ -26,29 +29,24 @@ pub fn cycles(grid: Grid, requirement: Requirement) -> Set<Place> {
   var hidden = copy sensitive
   if requirement.may_hide_totals { hidden.extend(extra_totals(grid, requirement)) }
 
-  var plan = Plan(grid, hidden, requirement)
+  var plan = Plan { grid, blanks: Blanks(grid, hidden), request: requirement.request }
   remainder = Remainder(grid, requirement.request)
   protectable = sensitive.keys().filter(place => {
     requirement.may_hide_totals or remainder.exposure(place) is none
   })
 
   for place in protectable { plan.protect(place) }
-  plan.publish_unneeded(plan.hidden.difference(sensitive).keys(), protectable)
-  plan.hidden
+  plan.publish_unneeded(plan.blanks.cells.difference(sensitive).keys(), protectable)
+  plan.blanks.cells
 }
 
-type Plan { grid: read Grid, hidden: Set<Place>, blanks: Blanks, requirement: read Requirement }
-
-fn Plan.new(grid: Grid, take hidden: Set<Place>, requirement: Requirement) -> Plan {
-  Plan { grid, blanks: Blanks(grid, hidden), hidden, requirement }
-}
+type Plan { grid: read Grid, blanks: Blanks, request: read Request }
 
 spec fn Plan.adds_no_total_or_kept_cell_to(self, earlier: Plan) -> Bool {
   identical(@grid, earlier.grid)
-    and identical(@requirement, earlier.requirement)
-    and every place in @hidden {
-      earlier.hidden.has(place)
-        or @grid.has(place) and not @requirement.request.kept_rows.has(place.row)
+    and identical(@request, earlier.request)
+    and every place in @blanks.cells {
+      earlier.blanks.cells.has(place) or @grid.has(place) and not @request.kept_rows.has(place.row)
     }
 }
 
@@ -62,8 +60,8 @@ data Spread {
 
 // A cell has to rise to the threshold. The rest of its range may lie in either direction.
 fn Plan.spread(self, place: Place, fixed: Place? = none) -> Spread {
-  rise = max(@requirement.request.threshold - @grid.at(place), 0)
-  either_way = max(@requirement.request.range - rise, 0)
+  rise = max(@request.threshold - @grid.at(place), 0)
+  either_way = max(@request.range - rise, 0)
   down = furthest_move(@blanks, place, :down, limit: either_way, fixed: fixed)
   rest = either_way - down[place].abs()
   up = furthest_move(@blanks, place, :up, limit: rise + rest, fixed: fixed)
@@ -82,12 +80,12 @@ fn Plan.protect(edit self, place: Place) {
     candidates = @candidates(place, spread)
     best = candidates.min_by(cells => @cost_per_gain(place, spread, cells))
       else panic("a cell that's short of its widest range has a cycle")
-    @hidden.add_all(best)
     for cell in best { @blanks.hide(cell) }
   }
 }
 
 // How many cells, and then what sum, `cells` would hide for each unit of shortfall that they cover.
+// They're hidden just for the trial. They go last, so publishing them leaves the others in order.
 fn Plan.cost_per_gain(edit self, place: Place, spread: Spread, cells: Set<Place>) -> (F64, F64) {
   for cell in cells { @blanks.hide(cell) }
   gain = F64(spread.shortfall - @spread(place).shortfall)
@@ -99,7 +97,7 @@ fn Plan.cost_per_gain(edit self, place: Place, spread: Spread, cells: Set<Place>
 // covers the whole shortfall, then half of it, and so on down to 1.
 fn Plan.candidates(self, place: Place, spread: Spread) -> List<Set<Place>> {
   claim every cells in result {
-    publishes_totals(@grid, cells) and publishes_rows(@requirement.request.kept_rows, cells)
+    publishes_totals(@grid, cells) and publishes_rows(@request.kept_rows, cells)
   }
 
   var found = List<Set<Place>>()
@@ -108,9 +106,9 @@ fn Plan.candidates(self, place: Place, spread: Spread) -> List<Set<Place>> {
     if amount == 0 { continue }
 
     moved = if direction is :up { spread.up[place] } else { -spread.down[place] }
-    shift = library_move(@grid, @hidden, place, direction, limit: moved)
+    shift = library_move(@grid, @blanks.cells, place, direction, limit: moved)
     while amount > 0 {
-      goal = Goal { place, direction, amount, shift, kept_rows: @requirement.request.kept_rows }
+      goal = Goal { place, direction, amount, shift, kept_rows: @request.kept_rows }
       if cheapest_cycle.cells_to_hide(@grid, @blanks, goal) is some(cells) {
         found.push_unique(cells)
       }
@@ -129,10 +127,7 @@ fn Plan.publish_unneeded(edit self, extras: [Place], protected: [Place]) {
 
   var spreads = Map.of(protected, place => (place, @spread(place)))
   for extra in extras.sorted_by(cell => -@grid.at(cell)) {
-    if @reroute(edit spreads, extra) {
-      @hidden.swap_remove(extra)
-      @blanks.publish(extra)
-    }
+    if @reroute(edit spreads, extra) { @blanks.publish(extra) }
   }
 }
 

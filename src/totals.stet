@@ -1,8 +1,8 @@
 // Chooses the extra totals that the cycles hide. Readers value a total more than any number of
 // inner cells, so each choice is judged as if every inner cell outside the kept rows were hidden.
-import ./requirement { Requirement }
 import ./grid { Grid, Place }
 import ./margins { Margins }
+import ./requirement { Requirement }
 import ./unprotectable { Remainder }
 
 // Returns the totals to hide besides the sensitive ones.
