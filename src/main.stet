@@ -139,18 +139,18 @@ fn print_release(options: Options) {
   if not request.hide_totals { check_protectable(sheet, request) }
 
   comparison = Comparison.of(sheet, request)
-  io.print_error(report.summary(comparison))
+  io.print_error(report.release_summary(comparison))
   fields = comparison.safe_table() else fail NoSafeTable {}
   io.write_stdout(to_csv(fields))
   if not request.kept_rows.is_empty() and comparison.hides_any_cell() {
-    io.print_error(report.warning)
+    io.print_error(report.second_release_warning)
   }
 }
 
 fn print_audit(options: Options) {
   (sheet, request) = read_input(options)
   comparison = Comparison.of(sheet, request)
-  io.print_error(report.summary(comparison, with_sums: true))
+  io.print_error(report.audit_summary(comparison))
   io.write_stdout(report.cell_ranges(comparison))
   if choose(comparison.audits) is none { fail NoSafeTable {} }
 }
@@ -197,10 +197,6 @@ fn complain(exit_code: u8, message: Str) -> u8 {
   io.report(exit_code, "withhold: {system.unquoted_line(message)}")
 }
 
-fn refuse(reason: Str) -> u8 {
-  complain(1, "{reason}, so no table can be released; try --hide-totals")
-}
-
 fn main() -> u8 {
   // A command reports success only if its output was written.
   claim if result == 0 { io.write_stdout returned _ or cli.read failed _ }
@@ -211,17 +207,8 @@ fn main() -> u8 {
   command = cli.read<Command>("withhold") catch e { return cli.report(e) }
   run(command) catch failure {
     return match failure {
-      NoSafeTable(_) => refuse("neither method passed the audit")
-      UnprotectableCount(e) => {
-        cell = "row \"{e.row}\", column \"{e.column}\""
-        harm = match e.exposure {
-          :too_narrow => "leave {cell} too little range"
-          :below_threshold => "show that {cell} is below the threshold"
-        }
-
-        culprits = if e.has_kept_rows { "the totals and the kept rows" } else { "the totals alone" }
-        refuse("{culprits} {harm}")
-      }
+      NoSafeTable(_) => complain(1, report.no_safe_table)
+      UnprotectableCount(e) => complain(1, report.unprotectable_count(e))
       CannotKeep(e) => complain(2, "--keep-row \"{e.label}\": {e.reason}")
       InvalidTable(e) => complain(2, e.reason)
       PythonFailed(e) => complain(3, "the Python module failed: {e.reason}")
