@@ -13,9 +13,10 @@ pub type Blanks {
 
 pub fn Blanks.new(grid: Grid, hidden: Set<Place>) -> Blanks {
   from grid
+  claim every place: Place { result.cells.has(place) == hidden.has(place) }
 
   var blanks = Blanks { grid, cells: Set(), neighbours: List.filled(node_count(grid), []) }
-  for cell in hidden { blanks.hide(cell) }
+  blanks.hide_all(hidden)
   blanks
 }
 
@@ -35,4 +36,20 @@ pub fn Blanks.publish(edit self, cell: Place) {
   ends = edge(@grid, cell, :up)
   @neighbours[ends.from].retain(node => node != ends.to)
   @neighbours[ends.to].retain(node => node != ends.from)
+}
+
+pub fn Blanks.hide_all(edit self, cells: Set<Place>) {
+  claim every cell: Place {
+    @cells.has(cell) == ((old @cells).has(cell) or cells.has(cell))
+  }
+
+  for cell in cells { @hide(cell) }
+}
+
+pub fn Blanks.publish_all(edit self, cells: Set<Place>) {
+  claim every cell: Place {
+    @cells.has(cell) == ((old @cells).has(cell) and not cells.has(cell))
+  }
+
+  for cell in cells { @publish(cell) }
 }

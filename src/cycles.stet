@@ -78,18 +78,24 @@ fn Plan.protect(edit self, place: Place) {
     if spread.shortfall == 0 { return }
 
     candidates = @candidates(place, spread)
-    best = candidates.min_by(cells => @cost_per_gain(place, spread, cells))
-      else panic("a cell that's short of its widest range has a cycle")
-    for cell in best { @blanks.hide(cell) }
+    best = candidates.min_by(cells => {
+      invariant @adds_no_total_or_kept_cell_to(old self)
+
+      @cost_per_gain(place, spread, cells)
+    }) else panic("a cell that's short of its widest range has a cycle")
+
+    @blanks.hide_all(best)
   }
 }
 
 // How many cells, and then what sum, `cells` would hide for each unit of shortfall that they cover.
 // They're hidden just for the trial. They go last, so publishing them leaves the others in order.
 fn Plan.cost_per_gain(edit self, place: Place, spread: Spread, cells: Set<Place>) -> (F64, F64) {
-  for cell in cells { @blanks.hide(cell) }
+  claim every cell in @blanks.cells { (old @blanks.cells).has(cell) }
+
+  @blanks.hide_all(cells)
   gain = F64(spread.shortfall - @spread(place).shortfall)
-  for cell in cells { @blanks.publish(cell) }
+  @blanks.publish_all(cells)
   (F64(cells.size) / gain, F64(cells.keys().sum(cell => @grid.at(cell))) / gain)
 }
 

@@ -111,6 +111,8 @@ pub fn Comparison.of(sheet: Sheet, request: Request) -> Comparison {
   corners = old_module.rectangles(grid, flagged, request)
   by_rectangles = Audit.of(grid, requirement, :rectangles, corners.union(sensitive_totals))
   by_cycles = Audit.of(grid, requirement, :cycles, cycles(grid, requirement))
+  prove publishes_rows(request.kept_rows, by_cycles.hidden)
+  prove publishes_rows(request.kept_rows, by_rectangles.hidden)
   if not by_cycles.passed()
       and not by_rectangles.passed()
       and (request.hide_totals or not needs_hidden_totals(grid, requirement)) {

@@ -28,7 +28,11 @@ pub fn Remainder.grid(self) -> read Grid { @emptied else @whole }
 // How an inner cell is exposed even if all that could be hidden is. It's none if it can be
 // protected.
 pub fn Remainder.exposure(self, place: Place) -> Exposure? {
-  claim if result is not none { is_unprotectable(@whole, @request, place) }
+  claim if result is not none and not @request.kept_rows.has(place.row) {
+    is_unprotectable(@whole, @request, place)
+  }
+
+  claim (result is none) == widest_range(@grid(), place).meets(@request.threshold, @request.range)
 
   proof ranges_survive_emptying(@whole, @grid(), @request.kept_rows)
   @request.exposure(widest_range(@grid(), place))
@@ -67,10 +71,14 @@ pub spec fn has_unprotectable_count(grid: Grid, request: Request) -> Bool {
 // Whether each small count would be protected if only the totals and the kept rows were published.
 pub spec fn leaves_room(grid: Grid, request: Request) -> Bool {
   any rest: Grid {
-    rest.is_emptied(grid, request.kept_rows) and every place: Place {
-      if rest.has(place) and 1 <= rest.at(place) < request.threshold {
-        widest_range(rest, place).meets(request.threshold, request.range)
-      }
+    rest.is_emptied(grid, request.kept_rows) and has_room_for_small_counts(rest, request)
+  }
+}
+
+spec fn has_room_for_small_counts(rest: Grid, request: Request) -> Bool {
+  every place: Place {
+    if rest.has(place) and 1 <= rest.at(place) < request.threshold {
+      widest_range(rest, place).meets(request.threshold, request.range)
     }
   }
 }
@@ -86,7 +94,8 @@ pub fn check_protectable(sheet: Sheet, request: Request) {
   }
 
   remainder = Remainder(sheet.grid, request)
-  for row, counts in remainder.grid().counts {
+  rest = remainder.grid()
+  for row, counts in rest.counts {
     for column, count in counts {
       place = Place { row, column }
       if request.is_small(count) and remainder.exposure(place) is some(exposure) {
@@ -96,4 +105,6 @@ pub fn check_protectable(sheet: Sheet, request: Request) {
       }
     }
   }
+
+  prove has_room_for_small_counts(rest, request)
 }
