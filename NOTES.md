@@ -23,15 +23,13 @@ With `--hide-totals`, a total counts as a cell in all of these rules.
 
 ## Other rules
 ### Reading and writing
-- A table is refused unless its totals add up.
 - Counts and totals are digits, with spaces allowed around them, up to 4,294,967,295. That's the most
   that the flow library carries. `invent` makes at most 10,000,000 cells, so that its totals fit.
 - Input is UTF-8. A released table has LF line endings, no byte-order mark, and quotes only where
   they're needed.
 
 ### Choosing the blanks
-- Sensitive and extra cells get the same mark, S. Extra cells need no range of their own, and needn't
-  reach the threshold.
+- Extra cells need no range of their own, and needn't reach the threshold.
 - A reader knows no upper limit, so a `high` can be above the largest count that the program reads.
 - If both methods hide as many cells with the same sum, the cycles are released.
 - The cycles hide the grand total only if no choice that publishes it could protect the table. They
@@ -52,6 +50,5 @@ With `--hide-totals`, a total counts as a cell in all of these rules.
 - When `release` names a count that nothing could protect, it's the first in reading order. That takes
   the place of the summary, and Python isn't asked anything. If the count both has too little range
   and stays below the threshold, the message blames the range.
-- `audit` always runs both methods. If neither passes it exits with 1, but still prints its list.
 - Every refusal as unsafe, from either command, suggests `--hide-totals`.
 - A release whose table couldn't be written in full ends with that error, and has no warning.
